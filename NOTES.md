@@ -1,0 +1,16 @@
+# Notes
+
+## Open questions
+- **Whose beat count is it?** SPEC.md gives the command one beat count, and also speaks of the mix's. `--beats` is taken to be the recording's, since it can't be sliced without that. The mix has as many beats as the pattern fills, times `--loops`.
+- **Where does the tempo come from?** It isn't among SPEC.md's inputs, so it's the recording's own unless `--tempo` sets another.
+- **Which raw samples?** They're taken to be signed 16-bit little-endian, left first.
+- **Are the recording's two ends cuts?** They're taken not to be, and never move. Moving one could only throw sound away, such as the attack of the first kick.
+
+## Rules that must always hold
+1. The mix has exactly the number of samples that its tempo and beat count call for.
+2. The last bar is as tight as the first: rounding never adds up to drift.
+3. Every slice lands on its beat, however far its cuts were moved.
+4. Left and right never trade places, in a reversal or anywhere else.
+5. Each cut uses the quietest point within its allowed distance.
+6. The count sheet says what the mix plays, and when.
+7. Our recording is never overwritten, and a run that fails never leaves half a mix.
