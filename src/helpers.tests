@@ -10,3 +10,16 @@ pub fn to_bytes(pairs: [Pair]) -> List<u8> {
 
   bytes
 }
+
+pub fn to_pairs(bytes: [u8]) -> List<Pair> {
+  bytes.load_le32s(frame => (i16.wrap(frame), i16.wrap(frame >> 16)))
+}
+
+// Frame `i` is `(i + 1, -(i + 1))`, so a sample shows which frame and channel it came from.
+pub fn ramp(frames: Size) -> List<Pair> {
+  List.filled_by(frames, at => (i16(at + 1), i16(-at - 1)))
+}
+
+pub fn clipped_sum(a: Pair, b: Pair) -> Pair {
+  (i16((Int(a.0) + b.0).clamp(-32_768, 32_767)), i16((Int(a.1) + b.1).clamp(-32_768, 32_767)))
+}
