@@ -5,6 +5,7 @@
 - **Where does the tempo come from?** It isn't among SPEC.md's inputs, so it's the recording's own unless `--tempo` sets another.
 - **Which raw samples?** They're taken to be signed 16-bit little-endian, left first.
 - **Are the recording's two ends cuts?** They're taken not to be, and never move. Moving one could only throw sound away, such as the attack of the first kick.
+- **May a cut move later than its beat?** It may, since SPEC.md asks for the quietest point within a distance. So if it's quieter just after a very short hit than before it, that hit stays with the slice before. A smaller `--reach` avoids that.
 
 ## Rules that must always hold
 1. The mix has exactly the number of samples that its tempo and beat count call for.

@@ -1,0 +1,93 @@
+// Lays a pattern out on the grid, and renders the mix a chunk at a time.
+//
+// The pattern is treated as if it had always been playing and never stopped, and the mix is a
+// window on that. So a clip that begins just before the first beat begins at the mix's end, and
+// the mix loops without a seam.
+import ./audio { frame_count, frame_size }
+import ./clip { Clip, Source }
+import ./grid { Count, Grid }
+import ./pattern { Step }
+
+// One repeat of a step. `slot` counts from the start of the pattern, and a rest has no clip.
+pub data Cue { slot: Size, step: Step, clip: Clip? }
+
+pub type Mix {
+  recording: [u8],
+  pub readonly grid: Grid,
+  pub readonly cues: List<Cue>,
+  pub readonly pattern_slots: Size,
+  pub readonly loops: Count,
+  extent: Size,  // No clip sounds further than this from its step.
+}
+
+pub type Unplayable = too_fast | too_long
+
+Unplayable is Shown {
+  fn text(self) -> Text {
+    match self {
+      :too_fast => "a hit in the pattern would be shorter than one sample"
+      :too_long => "the mix would be too long for any file"
+    }
+  }
+}
+
+pub fn Mix.new(source: Source, steps: [Step], mix_grid: Grid, loops: Count) -> Mix {
+  require not steps.is_empty()
+
+  var cues = List<Cue>(), slot = 0, extent = 0
+  for step in steps {
+    if mix_grid.frames * step.slots() < mix_grid.slots * step.hits { fail Unplayable.too_fast }
+    clip = step.slice.map(slice => source.cut(slice, step, mix_grid))
+    extent = max(extent, clip?.extent() else 0)
+    for _ in 0..step.repeats {
+      cues.push(Cue { slot, step, clip })
+      slot += step.slots()
+    }
+  }
+
+  if not mix_grid.can_hold(slot * loops) { fail Unplayable.too_long }
+  Mix { recording: source.recording, grid: mix_grid, cues, pattern_slots: slot, loops, extent }
+}
+
+pub fn Mix.slots(self) -> Int { @pattern_slots * @loops }
+
+pub fn Mix.frames(self) -> Size { @grid.frame_at(@slots()) }
+
+// 256 KB, so that a chunk stays in the cache between being mixed and being written.
+const chunk_frames = 1 << 16
+
+// Passes all of the mix's bytes to `add`, in order.
+pub fn Mix.write<E>(self, add: fn([u8]) fails E) {
+  frames = @frames()
+  var chunk = List.filled(min(chunk_frames, frames) * frame_size, u8(0))
+  for start in 0..frames by chunk_frames {
+    chunk.truncate((frames - start) * frame_size)
+    @render(start, edit chunk)
+    add(chunk)
+  }
+}
+
+// Fills `out` with the mix from frame `start` on.
+fn Mix.render(self, start: Size, edit out: [u8]) {
+  out.fill(0)
+  var slot = @grid.slot_at(start - @extent)
+  while @grid.frame_at(slot) - @extent < start + frame_count(out) {
+    in_pattern = slot.floor_mod(@pattern_slots)
+    cue = @cues[@cues.partition_point(cue => cue.slot <= in_pattern) - 1]
+    first_slot = slot - in_pattern + cue.slot
+    if cue.clip is some(clip) {
+      for hit in 0..cue.step.hits {
+        hit_start = @hit_frame(first_slot, cue.step, hit)
+        hit_end = @hit_frame(first_slot, cue.step, hit + 1)
+        clip.play(@recording, edit out, hit_start - start, hit_end - start)
+      }
+    }
+
+    slot = first_slot + cue.step.slots()
+  }
+}
+
+// Returns the frame at which a step's hit begins, counting hits from 0.
+fn Mix.hit_frame(self, first_slot: Int, step: Step, hit: Int) -> Int {
+  @grid.frame_at(first_slot * step.hits + hit * step.slots(), step.hits)
+}

@@ -1,0 +1,126 @@
+// A slow, plain model of the whole mix, written from README.md. It calls none of the program's
+// code.
+import random
+import ./helpers { Pair, clipped_sum }
+
+// A word of a pattern. Slice 0 is a rest, `speed` is "", "h" or "d", and a `stutter` of 0 is none.
+pub data Word { slice: Int, is_reversed: Bool, speed: Text, stutter: Int, repeats: Int }
+
+pub fn any_word(edit rng: random.Rng, slices: Int) -> Word {
+  (slice, repeats) = (rng.below(slices + 1), 1 + rng.below(2))
+  if slice == 0 {
+    return Word { slice, is_reversed: false, speed: "", stutter: 0, repeats }
+  }
+
+  speed = ["", "h", "d"][rng.below(3)]
+  Word { slice, is_reversed: rng.below(2) == 0, speed, stutter: rng.below(5), repeats }
+}
+
+pub fn Word.text(self) -> Text {
+  if @slice == 0 { return ".x{@repeats}" }
+  stutter = if @stutter > 0 { "s{@stutter}" } else { "" }
+  "{@slice}{if @is_reversed { "r" } else { "" }}{@speed}{stutter}x{@repeats}"
+}
+
+pub fn Word.slots(self) -> Int {
+  if @speed == "h" { 2 } else { 1 }
+}
+
+pub fn Word.hits(self) -> Int {
+  if @stutter > 0 { @stutter } else if @speed == "d" { 2 } else { 1 }
+}
+
+fn nearest(numerator: Int, denominator: Int) -> Int {
+  below = numerator.floor_div(denominator)
+  if 2 * (numerator - below * denominator) < denominator { below } else { below + 1 }
+}
+
+fn loudness(recording: [Pair], cut: Int) -> Int {
+  var total = 0
+  for away in 0..32 {
+    for at in [cut - 1 - away, cut + away] {
+      if recording.get(at) is some((left, right)) {
+        total += (32 - away) * (Int(left).abs() + Int(right).abs())
+      }
+    }
+  }
+
+  total
+}
+
+fn quiet_cut(recording: [Pair], target: Int, reach: Int) -> Int {
+  if target == 0 or target == recording.size { return target }
+  List
+      .filled_by(2 * reach + 1, at => target - reach + at)
+      .filter(cut => 0 <= cut <= recording.size)
+      .min_by(cut => (loudness(recording, cut), (cut - target).abs(), cut))
+    else panic("the target itself is in reach")
+}
+
+// Returns each pair that one forward hit plays, with how long after the beat it plays.
+fn sound(
+  recording: [Pair],
+  slices: Int,
+  word: Word,
+  reach: Int,
+  slot: (Int, Int),
+) -> List<(Int, Pair)> {
+  beat = nearest((word.slice - 1) * recording.size, slices)
+  room = (slot.0 * if word.speed == "d" { 2 } else { 1 }).ceil_div(slot.1 * word.hits())
+  end = min(nearest(word.slice * recording.size, slices), beat + room)
+  allowed = min(reach, min(room / 4, recording.size / (4 * slices)))
+
+  var played = List<(Int, Pair)>()
+  for at in quiet_cut(recording, beat, allowed)..quiet_cut(recording, end, allowed) {
+    after = at - beat
+    times: List<Int> = match word.speed[..] {
+      "h" => [2 * after, 2 * after + 1]
+      "d" => if after % 2 == 0 { [after / 2] } else { [] }
+      else => [after]
+    }
+
+    for time in times { played.push((time, recording[at])) }
+  }
+
+  played
+}
+
+// A slot of the mix lasts `slot.0 / slot.1` frames.
+pub fn mix(
+  recording: [Pair],
+  slices: Int,
+  words: [Word],
+  reach: Int,
+  slot: (Int, Int),
+  loops: Int,
+) -> List<Pair> {
+  pattern_slots = words.sum(word => word.slots() * word.repeats)
+  var out = List.filled(nearest(loops * pattern_slots * slot.0, slot.1), (i16(0), i16(0)))
+  sounds = words.map(word => {
+    if word.slice == 0 { List<(Int, Pair)>() } else { sound(recording, slices, word, reach, slot) }
+  })
+
+  // One more pass at each end gives what spills into the mix when it's looped.
+  var now = -pattern_slots
+  for _ in 0..loops + 2 {
+    for index, word in words {
+      hits = word.hits()
+      for _ in 0..word.repeats {
+        edges = List.filled_by(hits + 1, hit => {
+          nearest((now * hits + hit * word.slots()) * slot.0, hits * slot.1)
+        })
+
+        for hit in 0..hits {
+          for (time, pair) in sounds[index] {
+            at = if word.is_reversed { edges[hit + 1] - 1 - time } else { edges[hit] + time }
+            if 0 <= at < out.size { out[at] = clipped_sum(out[at], pair) }
+          }
+        }
+
+        now += word.slots()
+      }
+    }
+  }
+
+  out
+}
