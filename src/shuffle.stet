@@ -26,7 +26,7 @@ pub fn add(edit out: [u8], recording: [u8], position: Size, motion: Motion) {
   require 0 <= position + (frame_count(out) - 1) * motion.stride() < 2 * frame_count(recording)
 
   // Left only ever gets left, and right only right.
-  tested claim every at in 0..frame_count(out) {
+  claim every at in 0..frame_count(out) {
     is_sum(out, old out, at, recording, (position + at * motion.stride()) / 2)
   }
 
@@ -66,7 +66,25 @@ fn add_frames(
   position: Size,
   stride: Int,
 ) {
+  require start <= end <= frame_count(out)
+
+  claim every at in start..end {
+    is_sum(out, old out, at, recording, (position + at * stride) / 2)
+  }
+
+  claim every byte in 0..out.size {
+    start * frame_size <= byte < end * frame_size or out[byte] == (old out)[byte]
+  }
+
   for at in start..end {
+    invariant every done in start..at {
+      is_sum(out, old out, done, recording, (position + done * stride) / 2)
+    }
+
+    invariant every byte in 0..out.size {
+      start * frame_size <= byte < at * frame_size or out[byte] == (old out)[byte]
+    }
+
     from = (position + at * stride) / 2
     left = audio.left(out, at).saturating_add(audio.left(recording, from))
     right = audio.right(out, at).saturating_add(audio.right(recording, from))
@@ -78,6 +96,14 @@ fn add_frames(
 // Plays all of `source` into whole blocks. Each order has to be a literal, so that it compiles to
 // a shuffle.
 simd fn add_vectors(edit out: [u8], source: [u8], motion: Motion) {
+  require out.size % block_size == 0, 2 * source.size == out.size * motion.speed.stride
+
+  claim every at in 0..frame_count(out) {
+    played = at * motion.speed.stride / 2
+    from = if motion.is_reversed { frame_count(source) - 1 - played } else { played }
+    is_sum(out, old out, at, source, from)
+  }
+
   match (motion.speed, motion.is_reversed) {
     (:half, false) => add_blocks<4>(edit out, source, false, [0, 0, 1, 1, 2, 2, 3, 3])
     (:half, true) => add_blocks<4>(edit out, source, true, [3, 3, 2, 2, 1, 1, 0, 0])
@@ -96,25 +122,81 @@ inline fn add_blocks<n>(
   order: [u8; block_frames],
 ) {
   require source.size == out.size / block_size * n * frame_size
+  proved require every k in 0..block_frames { order[k] < n }
 
-  step = n * frame_size
+  claim every at in 0..out.size / block_size * block_frames {
+    is_sum(out, old out, at, source, picked(frame_count(source), n, is_reversed, order, at))
+  }
+
   for block in 0..out.size / block_size {
-    from = if is_reversed { source.size - (block + 1) * step } else { block * step }
-    add_block(edit out[block * block_size..][..block_size], source[from..][..step], order)
+    invariant every at in 0..block * block_frames {
+      is_sum(out, old out, at, source, picked(frame_count(source), n, is_reversed, order, at))
+    }
+
+    invariant every byte in block * block_size..out.size { out[byte] == (old out)[byte] }
+
+    first = if is_reversed { frame_count(source) - (block + 1) * n } else { block * n }
+    spec before = out
+    add_block(edit out, block * block_frames, source, first, order)
+    prove every at in 0..block * block_frames {
+      audio.left(out, at) == audio.left(before, at)
+        and audio.right(out, at) == audio.right(before, at)
+    }
+
+    prove every at in block * block_frames..(block + 1) * block_frames {
+      picked(frame_count(source), n, is_reversed, order, at)
+        == first + order[at - block * block_frames]
+    }
+
+    prove every at in block * block_frames..(block + 1) * block_frames {
+      is_sum(out, old out, at, source, picked(frame_count(source), n, is_reversed, order, at))
+    }
   }
 }
 
-// Adds frame `order[k]` of `source` to frame `k` of `out`. A lane holds one sample. The order only
-// picks its frame, and the lane keeps its own channel, so no order can swap left and right.
-inline fn add_block(edit out: [u8], source: [u8], order: [u8; block_frames]) {
+// Which of the source's frames `add_blocks` adds to frame `at`.
+spec fn picked(frames: Int, n: Int, is_reversed: Bool, order: [u8], at: Int) -> Int {
+  block = at / block_frames
+  first = if is_reversed { frames - (block + 1) * n } else { block * n }
+  first + order[at % block_frames]
+}
+
+// Adds frame `first + order[k]` of `source` to frame `start + k` of `out`. A lane holds one sample.
+// The order only picks its frame, and the lane keeps its own channel.
+inline fn add_block(
+  edit out: [u8],
+  start: Size,
+  source: [u8],
+  first: Size,
+  order: [u8; block_frames],
+) {
+  require start + block_frames <= frame_count(out)
+  proved require every k in 0..block_frames { first + order[k] < frame_count(source) }
+
+  claim every at in start..start + block_frames {
+    is_sum(out, old out, at, source, first + order[at - start])
+  }
+
+  claim every byte in 0..out.size {
+    start * frame_size <= byte < start * frame_size + block_size or out[byte] == (old out)[byte]
+  }
+
   var row = [i16(0); 2 * block_frames]
   for lane in 0..row.size {
-    row[lane] = i16.wrap(source.load_le16(Int(order[lane / 2]) * frame_size + lane % 2 * 2))
+    row[lane] = i16.wrap(source.load_le16((first + order[lane / 2]) * frame_size + lane % 2 * 2))
   }
 
   for lane in 0..row.size {
-    row[lane] = i16.wrap(out.load_le16(2 * lane)).saturating_add(row[lane])
+    row[lane] = i16.wrap(out.load_le16(start * frame_size + 2 * lane)).saturating_add(row[lane])
   }
 
-  for lane in 0..row.size { out.store_le16(2 * lane, u16.wrap(row[lane])) }
+  for lane in 0..row.size {
+    out.store_le16(start * frame_size + 2 * lane, u16.wrap(row[lane]))
+  }
+
+  prove every k in 0..block_frames {
+    is_sum(out, old out, start + k, source, first + order[k])
+  } by {
+    cases k
+  }
 }
