@@ -48,6 +48,13 @@ pub fn Clip.extent(self) -> Int { max(-@time_of(@start), @time_of(@end)) }
 // wholly outside it. A reversed clip is the mirror image of a forward one, so it swells up to the
 // end of its hit.
 pub fn Clip.play(self, recording: [u8], edit out: [u8], hit_start: Int, hit_end: Int) {
+  // Wherever the cuts went, the slice's beat is heard on the hit's first frame, or in reverse its
+  // last.
+  spec on_grid = if @motion.is_reversed { hit_end - 1 } else { hit_start }
+  claim if @start <= @beat < @end and 0 <= on_grid < frame_count(out) {
+    shuffle.is_sum(out, old out, on_grid, recording, @beat)
+  }
+
   (early, late) = (@time_of(@start), @time_of(@end))
   (beat_at, first, end) = if @motion.is_reversed {
     (hit_end - 1, hit_end - late, hit_end - early)

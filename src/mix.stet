@@ -59,12 +59,21 @@ const chunk_frames = 1 << 16
 // Passes all of the mix's bytes to `add`, in order.
 pub fn Mix.write<E>(self, add: fn([u8]) fails E) {
   frames = @frames()
-  var chunk = List.filled(min(chunk_frames, frames) * frame_size, u8(0))
-  for start in 0..frames by chunk_frames {
-    chunk.truncate((frames - start) * frame_size)
-    @render(start, edit chunk)
-    add(chunk)
+  var chunk = List.filled(min(chunk_frames, frames) * frame_size, u8(0)), start: Size = 0
+  spec var bytes_written = 0
+  while start < frames {
+    invariant start <= frames and bytes_written == start * frame_size
+    invariant chunk.size == min(chunk_frames, frames) * frame_size
+
+    size = min(chunk_frames, frames - start)
+    @render(start, edit chunk[..size * frame_size])
+    add(chunk[..size * frame_size])
+    spec bytes_written += chunk[..size * frame_size].size
+    start += size
   }
+
+  // Not a sample is missing or extra.
+  prove bytes_written == @grid.frame_at(@pattern_slots * @loops) * frame_size
 }
 
 // Fills `out` with the mix from frame `start` on.

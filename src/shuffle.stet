@@ -50,7 +50,7 @@ pub fn add(edit out: [u8], recording: [u8], position: Size, motion: Motion) {
 }
 
 // Whether frame `at` is what it was before plus the recording's frame `from`, channel by channel.
-spec fn is_sum(out: [u8], before: [u8], at: Int, recording: [u8], from: Int) -> Bool {
+pub spec fn is_sum(out: [u8], before: [u8], at: Int, recording: [u8], from: Int) -> Bool {
   audio.left(out, at) == clipped(audio.left(before, at) + audio.left(recording, from))
     and audio.right(out, at) == clipped(audio.right(before, at) + audio.right(recording, from))
 }
