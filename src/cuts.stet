@@ -32,6 +32,7 @@ pub fn quietest(recording: [u8], target: Size, reach: Size) -> Size {
   last = min(target + reach, audio.frame_count(recording))
   var best: Size = first, lowest = loudness(recording, first)
   for at in first + 1..last + 1 {
+    // `best` is the quietest of the cuts that have been tried.
     invariant first <= best <= last and lowest == loudness(recording, best)
     invariant every other in first..at { lowest <= loudness(recording, other) }
 

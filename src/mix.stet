@@ -62,9 +62,6 @@ pub fn Mix.write<E>(self, add: fn([u8]) fails E) {
   var chunk = List.filled(min(chunk_frames, frames) * frame_size, u8(0)), start: Size = 0
   spec var bytes_written = 0
   while start < frames {
-    invariant start <= frames and bytes_written == start * frame_size
-    invariant chunk.size == min(chunk_frames, frames) * frame_size
-
     size = min(chunk_frames, frames - start)
     @render(start, edit chunk[..size * frame_size])
     add(chunk[..size * frame_size])

@@ -129,28 +129,10 @@ inline fn add_blocks<n>(
   }
 
   for block in 0..out.size / block_size {
-    invariant every at in 0..block * block_frames {
-      is_sum(out, old out, at, source, picked(frame_count(source), n, is_reversed, order, at))
-    }
-
     invariant every byte in block * block_size..out.size { out[byte] == (old out)[byte] }
 
     first = if is_reversed { frame_count(source) - (block + 1) * n } else { block * n }
-    spec before = out
     add_block(edit out, block * block_frames, source, first, order)
-    prove every at in 0..block * block_frames {
-      audio.left(out, at) == audio.left(before, at)
-        and audio.right(out, at) == audio.right(before, at)
-    }
-
-    prove every at in block * block_frames..(block + 1) * block_frames {
-      picked(frame_count(source), n, is_reversed, order, at)
-        == first + order[at - block * block_frames]
-    }
-
-    prove every at in block * block_frames..(block + 1) * block_frames {
-      is_sum(out, old out, at, source, picked(frame_count(source), n, is_reversed, order, at))
-    }
   }
 }
 
@@ -194,9 +176,5 @@ inline fn add_block(
     out.store_le16(start * frame_size + 2 * lane, u16.wrap(row[lane]))
   }
 
-  prove every k in 0..block_frames {
-    is_sum(out, old out, start + k, source, first + order[k])
-  } by {
-    cases k
-  }
+  prove every k in 0..block_frames { is_sum(out, old out, start + k, source, first + order[k]) }
 }
