@@ -15,3 +15,16 @@
 5. Each cut uses the quietest point within its allowed distance.
 6. The count sheet says what the mix plays, and when.
 7. Our recording is never overwritten, and a run that fails never leaves half a mix.
+
+## Other rules
+- The mix is a loop. What spills over one of its ends is heard at the other, so those ends fall exactly on the beat and not at quiet points.
+- At a faster `--tempo` a slice is cut short, at a quiet point. At a slower one it's followed by silence, or in reverse preceded by it.
+- A reversed stutter reverses each of its hits, so it plays the slice's start backward.
+- Speeds change only by repeating or dropping pairs. There's no filtering and there are no fades.
+- Where overlapping pieces add up to more than 16 bits, the sum clips.
+- A position that falls halfway between two samples goes to the later one.
+- A WAV file is refused, and so is a recording that ends partway through a pair, or has fewer pairs than slices.
+- A pattern is refused if one of its hits would be shorter than a sample.
+- `--tempo` is from 1 to 1000, with up to three decimal places. `--beats`, `--loops` and `--rate` go up to a million.
+- `--out` and `--sheet` replace existing files, and can't be pipes. Neither may be the recording, or the other.
+- The mix is saved just before the sheet, so a crash between the two can leave a new mix beside an old sheet.
