@@ -94,7 +94,11 @@ fn check_paths(recording: Path, out: Path, sheet_path: Path?) {
     fail Failure.refused("--sheet would overwrite the recording")
   }
 
-  if is_one_file(path, out) { fail Failure.refused("--sheet would overwrite the mix") }
+  check_sheet_is_not_mix(path, out)
+}
+
+fn check_sheet_is_not_mix(sheet_path: Path, out: Path) {
+  if is_one_file(sheet_path, out) { fail Failure.refused("--sheet would overwrite the mix") }
 }
 
 fn save(mix: Mix, options: Options, out: Path, sheet_path: Path?) {
@@ -103,6 +107,10 @@ fn save(mix: Mix, options: Options, out: Path, sheet_path: Path?) {
     io.save_with(path, add_to_sheet => {
       sheet.write(mix, options.rate, options.slices_per_beat, add_to_sheet)
       io.save_with(out, add => mix.write(add))
+
+      // Two names may only turn out to be one file once it exists, as when one is a link to the
+      // other, or the disk ignores case.
+      check_sheet_is_not_mix(path, out)
     })
   } else {
     io.save_with(out, add => mix.write(add))

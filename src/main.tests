@@ -1,7 +1,7 @@
 // These tests run the real main on a simulated machine.
 import server/scenarios {
-  CommandResult, check_all_or_nothing, check_concurrent, read_file, read_file_bytes, run_command,
-  write_file,
+  CommandResult, check_all_or_nothing, check_concurrent, main_host, read_file, read_file_bytes,
+  run_command, write_file,
 }
 import ./helpers { ramp, to_bytes }
 
@@ -111,6 +111,15 @@ test "no output overwrites the recording or the other output" with scenarios {
     expect_refusal("drums -b 2 -p 1 -o ./drums", 2, "--out would overwrite the recording")
     expect_refusal("drums -b 2 -p 1 -o mix -s drums", 2, "--sheet would overwrite the recording")
     expect_refusal("drums -b 2 -p 1 -o new -s ./new", 2, "--sheet would overwrite the mix")
+  })
+}
+
+test "the sheet doesn't replace a new mix on a disk that ignores case" with scenarios {
+  with_tool(() => {
+    main_host().edit_disk(disk => { disk.ignores_case = true })
+    expect_refusal("drums -b 2 -p 1 -o DRUMS", 2, "--out would overwrite the recording")
+    expect_refusal("drums -b 2 -p '1 2' -o new -s NEW", 2, "--sheet would overwrite the mix")
+    expect read_file_bytes("new") == to_bytes(ramp(400))
   })
 }
 

@@ -32,5 +32,14 @@ for name in soft hard; do
 done
 expect_text drums AAaaBBbbCCccDDdd
 
+# The sheet doesn't replace the mix through a link to a file that isn't there yet.
+ln -s new link
+for outputs in '--out new --sheet link' '--out link --sheet new'; do
+  expect_exit 2 "$PROGRAM" drums --beats 2 --pattern '1 2' $outputs
+  expect_text err 'would overwrite the mix'
+  cmp new drums
+  rm new
+done
+
 expect_exit 0 "$PROGRAM" --help
 expect_text out usage
