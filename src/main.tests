@@ -1,7 +1,7 @@
 // These tests run the real main on a simulated machine.
 import server/scenarios {
   CommandResult, check_all_or_nothing, check_concurrent, main_host, read_file, read_file_bytes,
-  run_command, write_file,
+  power_loss, remove_file, run_command, write_file,
 }
 import ./helpers { ramp, to_bytes }
 
@@ -127,11 +127,49 @@ test "a mistake in either output's path leaves both files alone" with scenarios 
   with_tool(() => {
     expect_refusal("drums -b 2 -p 1 -o no/mix -s sheet", 3, "\"no/mix\": no such file or folder")
     expect_refusal("drums -b 2 -p 1 -o mix -s no/sheet", 3, "\"no/sheet\": no such file or folder")
+    write_file("folder/file", "")
+    expect_refusal("drums -b 2 -p 1 -o folder -s sheet", 3, "\"folder\": it's a folder")
+    expect_refusal("drums -b 2 -p 1 -o mix -s folder", 3, "\"folder\": it's a folder")
   })
 }
 
 test "whatever fails, the mix is the old one or the new one" with scenarios {
   with_tool(() => check_all_or_nothing("drums -b 2 -p 1r -o mix"))
+}
+
+// Two files can't be replaced in one step, so this asks less than `check_all_or_nothing` does.
+test "whatever fails with --sheet, each file is whole, and the sheet is never ahead of the mix"
+    with scenarios {
+  is_first_run = each(false, true)
+  with_tool(() => {
+    if is_first_run {
+      remove_file("mix")
+      remove_file("sheet")
+    }
+
+    (old_mix, old_sheet) = (read_file_bytes("mix"), read_file("sheet"))
+    new_mix = to_bytes(ramp(400).reversed())
+    command = "drums -b 2 -p '2r 1r' --rate 300 -o mix -s sheet"
+    result = simulate(() => run_command(command))
+    power_loss()
+
+    (mix, sheet) = (read_file_bytes("mix"), read_file("sheet"))
+    expect read_file_bytes("drums") == to_bytes(ramp(400))
+    expect mix == old_mix or mix == new_mix
+    expect sheet == old_sheet or (sheet == reversal_sheet and mix == new_mix)
+    if result.exit_code == 0 { expect sheet == reversal_sheet }
+
+    // Running it again finishes the work.
+    expect run_command(command) == CommandResult {}
+    expect read_file_bytes("mix") == new_mix and read_file("sheet") == reversal_sheet
+  })
+}
+
+test "a disk with room for the sheet but not the mix leaves both files alone" with scenarios {
+  with_tool(() => {
+    main_host().edit_disk(disk => { disk.free_bytes = 1000 })
+    expect_refusal("drums -b 2 -p '1 2' -o mix -s sheet", 3, "\"mix\": the disk is full")
+  })
 }
 
 test "two runs at once leave one run's mix" with scenarios {
