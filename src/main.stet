@@ -45,6 +45,9 @@ Options is cli.Cli {
   tempo as "-t --tempo BPM"
 }
 
+// The only way that it changes a file is by a save, which replaces all of it or nothing.
+claim never uses files except [files.read, io.save_with]
+
 // The ways that a run can fail. Each one holds the message for the user.
 type Failure = refused(Text) | write_failed(Text)
 
@@ -119,6 +122,13 @@ fn save(mix: Mix, options: Options, out: Path, sheet_path: Path?) {
 }
 
 fn run(options: Options) {
+  // Nothing is saved until it's known not to be the recording.
+  claim before io.save_with(path, _, _) {
+    any read_recording(recording_path) returned _ {
+      io.is_same_file(path, recording_path) returned false
+    }
+  }
+
   recording = read_recording(options.recording.path())
   mix = plan(recording, options)
   out = options.out.path()
