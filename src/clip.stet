@@ -15,27 +15,76 @@ pub data Source { recording: [u8], grid: Grid, reach: Size }
 // The recording's frames from `start` up to `end`. `beat` is where the slice began on the grid.
 pub data Clip { start: Size, end: Size, beat: Size, motion: Motion }
 
+// How many of the recording's frames one hit has time for, rounded up. Half speed has twice the
+// time, and so plays as much as normal speed does.
+spec fn frames_per_hit(step: Step, mix_grid: Grid) -> Int {
+  slots_of_sound = if step.motion.speed is :double { 2 } else { 1 }
+  (slots_of_sound * mix_grid.frames).ceil_div(mix_grid.slots * step.hits)
+}
+
+// Where a hit's sound would begin and end if no cut moved.
+spec fn Source.piece(self, slice: Int, step: Step, mix_grid: Grid) -> (Int, Int) {
+  beat = @grid.nearest_frame(slice - 1, 1)
+  (beat, min(@grid.nearest_frame(slice, 1), beat + frames_per_hit(step, mix_grid)))
+}
+
+// Whether the clip is the step's piece of this slice, with each cut at the quietest point within
+// the allowed distance. That's the reach, or a quarter of a hit or of the shortest slice if less.
+pub spec fn Source.is_cut(self, clip: Clip, slice: Int, step: Step, mix_grid: Grid) -> Bool {
+  (beat, end) = @piece(slice, step, mix_grid)
+  allowed = min(@reach, min(frames_per_hit(step, mix_grid) / 4, @grid.frames / (4 * @grid.slots)))
+  clip.beat == beat
+    and clip.motion == step.motion
+    and cuts.is_well_placed(@recording, beat, allowed, clip.start)
+    and cuts.is_well_placed(@recording, end, allowed, clip.end)
+}
+
 // Returns as much of the step's slice as one of its hits has time for, with both cuts made quiet.
 pub fn Source.cut(self, slice: Slots, step: Step, mix_grid: Grid) -> Clip {
   require slice <= @grid.slots
+
+  claim @is_cut(result, slice, step, mix_grid)
+
+  // No cut moves further than was asked, and a hit never loses more than half of its sound.
+  spec piece = @piece(slice, step, mix_grid)
+  claim (result.start - piece.0).abs() <= @reach and (result.end - piece.1).abs() <= @reach
+  claim 2 * (min(result.end, piece.1) - max(result.start, piece.0)) >= piece.1 - piece.0 > 0
 
   // How many of the recording's frames go by in one hit. It's rounded up so that, at the
   // recording's own tempo, a plain step always holds its whole slice.
   halves = i128(mix_grid.frames) * step.slots() * step.motion.speed.stride
   room = Int(-(-halves).floor_div(2 * mix_grid.slots * step.hits))
+  prove room == frames_per_hit(step, mix_grid) by { cases step.motion.speed }
 
   // A clip always keeps at least half of its sound. This goes by the shortest slice and not by this
   // one, so that neighboring slices agree on the cut between them.
   reach = min(@reach, min(room, @grid.frames / @grid.slots) / 4)
+  prove @grid.frames / @grid.slots / 4 == @grid.frames / (4 * @grid.slots)
 
   beat = @grid.frame_at(slice - 1)
   end = min(@grid.frame_at(slice), beat + room)
+  prove @grid.frame_at(slice) - beat >= @grid.frames / @grid.slots
+  prove piece == (beat, end) and 4 * reach <= end - beat
   Clip {
     start: cuts.place(@recording, beat, reach),
     end: cuts.place(@recording, end, reach),
     beat,
     motion: step.motion,
   }
+}
+
+// At the recording's own tempo, whole slices meet: no sound is lost between two, or is in both.
+pub proof fn neighbors_share_a_cut(source: Source, slice: Slots, first: Step, second: Step) {
+  require slice < source.grid.slots, first.hits == 1, second.hits == 1
+
+  claim source.cut(slice, first, source.grid).end
+    == source.cut(slice + 1, second, source.grid).start
+
+  grid = source.grid
+  prove frames_per_hit(first, grid) >= grid.frames.ceil_div(grid.slots)
+  prove frames_per_hit(second, grid) >= grid.frames.ceil_div(grid.slots)
+  prove grid.nearest_frame(slice, 1) - grid.nearest_frame(slice - 1, 1)
+    <= grid.frames.ceil_div(grid.slots)
 }
 
 // How many frames of the mix after the beat a cut comes, when playing forward.

@@ -38,9 +38,15 @@ pub fn Grid.frame_at(self, ticks: Int, ticks_per_slot: Count = 1) -> Int {
   claim -@slots * ticks_per_slot
     < 2 * (result * @slots * ticks_per_slot - ticks * @frames)
     <= @slots * ticks_per_slot
+  claim result == @nearest_frame(ticks, ticks_per_slot)
 
   divisor = i128(@slots) * ticks_per_slot
   Int((2 * i128(ticks) * @frames + divisor).floor_div(2 * divisor))
+}
+
+// `frame_at` for claims, where numbers have no limit.
+pub spec fn Grid.nearest_frame(self, ticks: Int, ticks_per_slot: Count) -> Int {
+  (2 * ticks * @frames + @slots * ticks_per_slot).floor_div(2 * @slots * ticks_per_slot)
 }
 
 // Returns the slot that a frame's exact time falls in.
