@@ -93,6 +93,19 @@ fn Clip.time_of(self, cut: Size) -> Int { (2 * (cut - @beat)).ceil_div(@motion.s
 // The clip never sounds further than this from the hit that it's played in.
 pub fn Clip.extent(self) -> Int { max(-@time_of(@start), @time_of(@end)) }
 
+// Which of the recording's frames a hit plays at frame `at` of the mix, if any. The cuts only say
+// whether a frame is played, and never when.
+pub spec fn Clip.frame_heard(self, at: Int, hit_start: Int, hit_end: Int) -> Int? {
+  time = if @motion.is_reversed { hit_end - 1 - at } else { at - hit_start }
+  frame = @beat + match @motion.speed {
+    :half => time.floor_div(2)
+    :normal => time
+    :double => 2 * time
+  }
+
+  if @start <= frame < @end { frame } else { none }
+}
+
 // Adds the clip to `out` for a hit from frame `hit_start` up to `hit_end`, which may be partly or
 // wholly outside it. A reversed clip is the mirror image of a forward one, so it swells up to the
 // end of its hit.
@@ -102,6 +115,16 @@ pub fn Clip.play(self, recording: [u8], edit out: [u8], hit_start: Int, hit_end:
   spec on_grid = if @motion.is_reversed { hit_end - 1 } else { hit_start }
   claim if @start <= @beat < @end and 0 <= on_grid < frame_count(out) {
     shuffle.is_sum(out, old out, on_grid, recording, @beat)
+  }
+
+  // All of the clip is in time with that beat, even if a late cut left the beat itself out. Left
+  // goes to left and right to right, and no other frame changes.
+  claim every at in 0..frame_count(out) {
+    match @frame_heard(at, hit_start, hit_end) {
+      some(frame) => shuffle.is_sum(out, old out, at, recording, frame)
+      none => audio.left(out, at) == audio.left(old out, at)
+        and audio.right(out, at) == audio.right(old out, at)
+    }
   }
 
   (early, late) = (@time_of(@start), @time_of(@end))

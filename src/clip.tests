@@ -38,9 +38,9 @@ test "a cut moves by at most a quarter of the clip" {
 }
 
 // Plays frames 4 to 7 of a ramp, whose beat is the 5, in a hit from frame 3 up to 9.
-fn played(motion: Motion) -> List<Int> {
+fn played(motion: Motion, start: Size = 3) -> List<Int> {
   var out = List.filled(12 * frame_size, u8(0))
-  Clip { start: 3, end: 7, beat: 4, motion }.play(to_bytes(ramp(10)), edit out, 3, 9)
+  Clip { start, end: 7, beat: 4, motion }.play(to_bytes(ramp(10)), edit out, 3, 9)
   to_pairs(out).map(pair => Int(pair.0))
 }
 
@@ -48,6 +48,13 @@ test "the beat lands on the hit's first frame, or in reverse on its last" {
   expect played(Motion {}) == [0, 0, 4, 5, 6, 7, 0, 0, 0, 0, 0, 0]
   expect played(Motion { speed: :half }) == [0, 4, 4, 5, 5, 6, 6, 7, 7, 0, 0, 0]
   expect played(Motion { speed: :double }) == [0, 0, 0, 5, 7, 0, 0, 0, 0, 0, 0, 0]
+}
+
+test "after a late cut, the rest of the clip is where it would have been" {
+  expect played(Motion {}, start: 5) == [0, 0, 0, 0, 6, 7, 0, 0, 0, 0, 0, 0]
+  expect played(Motion { speed: :half }, start: 5) == [0, 0, 0, 0, 0, 6, 6, 7, 7, 0, 0, 0]
+  expect played(Motion { speed: :double }, start: 5) == [0, 0, 0, 0, 7, 0, 0, 0, 0, 0, 0, 0]
+  expect played(Motion { is_reversed: true }, start: 5) == [0, 0, 0, 0, 0, 0, 7, 6, 0, 0, 0, 0]
 }
 
 test "a reversed clip is the forward one's mirror image" (speed: shuffle.Speed) {
