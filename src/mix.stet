@@ -12,12 +12,40 @@ import ./pattern { Step }
 pub data Cue { slot: Size, step: Step, clip: Clip? }
 
 pub type Mix {
-  recording: [u8],
+  pub readonly source: Source,
   pub readonly grid: Grid,
   pub readonly cues: List<Cue>,
   pub readonly pattern_slots: Size,
   pub readonly loops: Count,
   extent: Size,  // No clip sounds further than this from its step.
+}
+  // The cues follow one another, with no gap or overlap, from the pattern's start to its end.
+  claim is_laid_out(@cues, @pattern_slots)
+
+  // Each has its own step's slice, cut at quiet points.
+  claim every cue in @cues { has_its_clip(cue, @source, @grid) }
+
+spec fn is_laid_out(cues: [Cue], slots: Int) -> Bool {
+  slot_of(cues, 0, slots) == 0 and every at in 0..cues.size {
+    cues[at].slot + cues[at].step.slots() == slot_of(cues, at + 1, slots)
+  }
+}
+
+spec fn slot_of(cues: [Cue], at: Int, slots: Int) -> Int {
+  if 0 <= at < cues.size { cues[at].slot } else { slots }
+}
+
+spec fn has_its_clip(cue: Cue, source: Source, mix_grid: Grid) -> Bool {
+  match (cue.step.slice, cue.clip) {
+    (some(slice), some(clip)) => source.is_cut(clip, slice, cue.step, mix_grid)
+    (none, none) => true
+    else => false
+  }
+}
+
+// The steps in the order that they're played, with each repeat written out.
+pub spec fn written_out(steps: [Step]) -> [Step] {
+  steps.flat_map(step => range_list(0, step.repeats).map(_ => step))
 }
 
 pub type Unplayable = too_fast | too_long
@@ -34,19 +62,39 @@ Unplayable is Shown {
 pub fn Mix.new(source: Source, steps: [Step], mix_grid: Grid, loops: Count) -> Mix {
   require not steps.is_empty()
 
+  claim if succeeds {
+    result.cues.map(cue => cue.step) == written_out(steps)
+      and result.pattern_slots == pattern.slots_filled(steps)
+  }
+
+  claim if succeeds {
+    result.source == source and result.grid == mix_grid and result.loops == loops
+  }
+
   var cues = List<Cue>(), slot = 0, extent = 0
-  for step in steps {
+  for at, step in steps {
+    invariant slot == pattern.slots_filled(steps[..at])
+    invariant cues.map(cue => cue.step) == written_out(steps[..at])
+    invariant is_laid_out(cues, slot)
+    invariant every cue in cues { has_its_clip(cue, source, mix_grid) }
+
     if mix_grid.frames * step.slots() < mix_grid.slots * step.hits { fail Unplayable.too_fast }
     clip = step.slice.map(slice => source.cut(slice, step, mix_grid))
     extent = max(extent, clip?.extent() else 0)
-    for _ in 0..step.repeats {
+    for done in 0..step.repeats {
+      invariant slot == pattern.slots_filled(steps[..at]) + done * step.slots()
+      invariant cues.map(cue => cue.step)
+        == written_out(steps[..at]) + range_list(0, done).map(_ => step)
+      invariant is_laid_out(cues, slot)
+      invariant every cue in cues { has_its_clip(cue, source, mix_grid) }
+
       cues.push(Cue { slot, step, clip })
       slot += step.slots()
     }
   }
 
   if not mix_grid.can_hold(slot * loops) { fail Unplayable.too_long }
-  Mix { recording: source.recording, grid: mix_grid, cues, pattern_slots: slot, loops, extent }
+  Mix { source, grid: mix_grid, cues, pattern_slots: slot, loops, extent }
 }
 
 pub fn Mix.slots(self) -> Int { @pattern_slots * @loops }
@@ -85,7 +133,7 @@ fn Mix.render(self, start: Size, edit out: [u8]) {
       for hit in 0..cue.step.hits {
         hit_start = @hit_frame(first_slot, cue.step, hit)
         hit_end = @hit_frame(first_slot, cue.step, hit + 1)
-        clip.play(@recording, edit out, hit_start - start, hit_end - start)
+        clip.play(@source.recording, edit out, hit_start - start, hit_end - start)
       }
     }
 

@@ -17,6 +17,11 @@ pub fn Step.slots(self) -> Int {
   if @motion.speed is :half { 2 } else { 1 }
 }
 
+// How many slots the steps fill. This is README.md's rule, and doesn't rely on `Step.slots`.
+pub spec fn slots_filled(steps: [Step]) -> Int {
+  steps.sum(step => if step.motion.speed is :half { 2 * step.repeats } else { Int(step.repeats) })
+}
+
 pub type Problem =
   | no_slice_number
   | no_such_slice(last: Int)
@@ -60,6 +65,10 @@ Mistake is Shown {
 
 // Returns steps that fill one or more whole beats, and that name only slices up to `slice_count`.
 pub fn parse(text: Str, slice_count: Slots, slices_per_beat: SlicesPerBeat) -> List<Step> {
+  claim if succeeds {
+    slots_filled(result) > 0 and slots_filled(result) % slices_per_beat == 0
+  }
+
   slots_per_bar = beats_per_bar * slices_per_beat
   var steps = List<Step>(), slots = 0
   for bar_lines, part in text.split('|').list() {
