@@ -66,7 +66,49 @@ fn read_recording(path: Path) -> List<u8> {
   recording
 }
 
+// Whether `frames` is how long that many beats last, to within half a frame. They go at --tempo, or
+// without it at the recording's own.
+spec fn is_length_of(frames: Int, beats: Int, recording: [u8], options: Options) -> Bool {
+  (numerator, denominator) = match options.tempo {
+    some(tempo) => (beats * 60 * options.rate * 1000, Int(tempo.units))
+    none => (beats * frame_count(recording), Int(options.beats))
+  }
+
+  2 * (frames * denominator - numerator).abs() <= denominator
+}
+
 fn plan(recording: [u8], options: Options) -> Mix {
+  spec slices = options.beats * options.slices_per_beat
+
+  // The mix plays the pattern --loops times, and is as long as those beats take.
+  claim if succeeds
+      and pattern.parse(options.pattern, slices, options.slices_per_beat) returns steps {
+    beats = pattern.slots_filled(steps) / options.slices_per_beat * options.loops
+    result.cues.map(cue => cue.step) == mix.written_out(steps)
+      and result.pattern_slots * result.loops == beats * options.slices_per_beat
+      and is_length_of(result.length(), beats, recording, options)
+  }
+
+  // No beat drifts, however late in the mix it is.
+  claim if succeeds {
+    every beat: u32 {
+      is_length_of(
+        result.grid.nearest_frame(beat * options.slices_per_beat, 1),
+        beat,
+        recording,
+        options,
+      )
+    }
+  }
+
+  // The recording is sliced as asked, and a cut may move by all the whole frames in --reach.
+  claim if succeeds {
+    result.source.recording == recording
+      and result.source.grid.slots == slices
+      and result.source.reach
+        == min(options.reach.micros() * options.rate / 1_000_000, frame_count(recording))
+  }
+
   frames = frame_count(recording)
   if frames < options.beats * options.slices_per_beat {
     fail Failure.refused("the recording has fewer sample pairs than slices")

@@ -99,26 +99,42 @@ pub fn Mix.new(source: Source, steps: [Step], mix_grid: Grid, loops: Count) -> M
 
 pub fn Mix.slots(self) -> Int { @pattern_slots * @loops }
 
-pub fn Mix.frames(self) -> Size { @grid.frame_at(@slots()) }
+// The mix ends where the slot after its last would begin.
+pub spec fn Mix.length(self) -> Int { @grid.nearest_frame(@pattern_slots * @loops, 1) }
+
+pub fn Mix.frames(self) -> Size {
+  claim result == @length()
+
+  @grid.frame_at(@slots())
+}
 
 // 256 KB, so that a chunk stays in the cache between being mixed and being written.
 const chunk_frames = 1 << 16
 
 // Passes all of the mix's bytes to `add`, in order.
 pub fn Mix.write<E>(self, add: fn([u8]) fails E) {
-  frames = @frames()
-  var chunk = List.filled(min(chunk_frames, frames) * frame_size, u8(0)), start: Size = 0
-  spec var bytes_written = 0
-  while start < frames {
-    size = min(chunk_frames, frames - start)
-    @render(start, edit chunk[..size * frame_size])
-    add(chunk[..size * frame_size])
-    spec bytes_written += chunk[..size * frame_size].size
-    start += size
+  // Not a sample is missing or extra.
+  claim if succeeds {
+    hand_over.calls.sum(call => call.result else 0) == @length() * frame_size
   }
 
-  // Not a sample is missing or extra.
-  prove bytes_written == @grid.frame_at(@pattern_slots * @loops) * frame_size
+  frames = @frames()
+  var chunk = List.filled(min(chunk_frames, frames) * frame_size, u8(0)), start: Size = 0
+  while start < frames {
+    invariant start <= frames
+      and hand_over.calls.sum(call => call.result else 0) == start * frame_size
+
+    size = min(chunk_frames, frames - start)
+    @render(start, edit chunk[..size * frame_size])
+    _ = hand_over(chunk[..size * frame_size], add)
+    start += size
+  }
+}
+
+// Returns how many bytes it passed on. A claim can count this function's calls, but not `add`'s.
+fn hand_over<E>(bytes: [u8], add: fn([u8]) fails E) -> Size {
+  add(bytes)
+  bytes.size
 }
 
 // Fills `out` with the mix from frame `start` on.
