@@ -1,3 +1,5 @@
+import random
+
 // Tests write audio as a list of (left, right) pairs.
 pub type Pair = (i16, i16)
 
@@ -18,6 +20,11 @@ pub fn to_pairs(bytes: [u8]) -> List<Pair> {
 // Frame `i` is `(i + 1, -(i + 1))`, so a sample shows which frame and channel it came from.
 pub fn ramp(frames: Size) -> List<Pair> {
   List.filled_by(frames, at => (i16(at + 1), i16(-at - 1)))
+}
+
+pub fn noise(frames: Size, seed: u64) -> List<Pair> {
+  var rng = random.new(seed)
+  to_pairs(List.filled_by(frames * 4, _ => u8(rng.below(256))))
 }
 
 pub fn clipped_sum(a: Pair, b: Pair) -> Pair {

@@ -1,9 +1,11 @@
 // These tests run the real main on a simulated machine.
+import random
 import server/scenarios {
   CommandResult, check_all_or_nothing, check_concurrent, main_host, read_file, read_file_bytes,
   power_loss, remove_file, run_command, write_file,
 }
-import ./helpers { ramp, to_bytes }
+import ./helpers { noise, ramp, to_bytes }
+import ./model
 
 // Runs a test's commands on a machine that has a recording of 400 frames, and an earlier mix.
 fn with_tool(scene: fn()) {
@@ -50,6 +52,21 @@ test "a cut moves as far as --reach allows, and no further" with scenarios {
   with_tool(() => {
     expect run_command("drums -b 2 -p 1 --rate 1000 {option} -o mix").exit_code == 0
     expect read_file_bytes("mix") == to_bytes(ramp(cut)) + List.filled((200 - cut) * 4, u8(0))
+  })
+}
+
+test "any command line gives the model's mix" (seed: u64) with scenarios {
+  var rng = random.new(seed)
+  request = model.any_request(edit rng)
+  recording = noise(1 + rng.below([30, 600][rng.below(2)]), seed)
+  with_tool(() => {
+    write_file("noise", to_bytes(recording))
+    result = run_command("noise {request.options()} --out mix")
+    if request.mix_of(recording) is some(expected) {
+      expect result.exit_code == 0 and read_file_bytes("mix") == to_bytes(expected)
+    } else {
+      expect result.exit_code == 2 and read_file("mix") == "old mix"
+    }
   })
 }
 

@@ -1,5 +1,5 @@
 import random
-import ./helpers { Pair, ramp, to_bytes, to_pairs }
+import ./helpers { Pair, noise, ramp, to_bytes, to_pairs }
 import ./model
 
 fn mixed(
@@ -16,11 +16,6 @@ fn mixed(
   var bytes = List<u8>()
   mix.write(chunk => bytes.extend(chunk))
   to_pairs(bytes)
-}
-
-fn noise(frames: Size, seed: u64) -> List<Pair> {
-  var rng = random.new(seed)
-  to_pairs(List.filled_by(frames * frame_size, _ => u8(rng.below(256))))
 }
 
 test "slices in their own order give the recording back, wherever the cuts went" (

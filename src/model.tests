@@ -124,3 +124,71 @@ pub fn mix(
 
   out
 }
+
+// What a user asks for. An option that's none is left off the command line.
+pub data Request {
+  beats: Int,
+  words: List<Word>,
+  loops: Int?,
+  slices_per_beat: Int?,
+  tempo_thousandths: Int?,
+  rate: Int?,
+  reach_micros: Int?,
+}
+
+// Returns a number from `low` to `high`, or none one time in four.
+fn maybe(edit rng: random.Rng, low: Int, high: Int) -> Int? {
+  if rng.below(4) == 0 { none } else { low + rng.below(high - low + 1) }
+}
+
+// Returns up to four words, and then any rests that it takes to finish the beat.
+pub fn any_words(edit rng: random.Rng, beats: Int, slices_per_beat: Int) -> List<Word> {
+  var words = List.filled_by(1 + rng.below(4), _ => any_word(edit rng, beats * slices_per_beat))
+  while words.sum(word => word.slots() * word.repeats) % slices_per_beat != 0 {
+    words.push(Word { slice: 0, is_reversed: false, speed: "", stutter: 0, repeats: 1 })
+  }
+
+  words
+}
+
+// The tempo and the reach are drawn to suit the rate, so that a mix stays small and a cut isn't
+// always held back by the size of its piece.
+pub fn any_request(edit rng: random.Rng) -> Request {
+  (beats, slices_per_beat) = (1 + rng.below(3), maybe(edit rng, 1, 4))
+  rate = maybe(edit rng, 1, [20, 3000][rng.below(2)])
+  slowest = (200 * (rate else 44_100)).clamp(1000, 900_000)
+  Request {
+    beats,
+    words: any_words(edit rng, beats, slices_per_beat else 1),
+    loops: maybe(edit rng, 1, 3),
+    slices_per_beat,
+    tempo_thousandths: maybe(edit rng, slowest, min(10 * slowest, 1_000_000)),
+    rate,
+    reach_micros: maybe(edit rng, 0, 20_000_000 / (rate else 44_100)),
+  }
+}
+
+pub fn Request.options(self) -> Text {
+  var text = "--beats {@beats} --pattern '{@words.map(word => word.text()).join(" ")}'"
+  if @loops is some(loops) { text += " --loops {loops}" }
+  if @slices_per_beat is some(slices) { text += " --slices-per-beat {slices}" }
+  if @tempo_thousandths is some(n) { text += " --tempo {n / 1000}.{(n % 1000).zero_pad(3)}" }
+  if @rate is some(rate) { text += " --rate {rate}" }
+  if @reach_micros is some(n) { text += " --reach {n / 1000}.{(n % 1000).zero_pad(3)}ms" }
+  text
+}
+
+// Returns the mix, or none if a slice or a hit would be shorter than a sample.
+pub fn Request.mix_of(self, recording: [Pair]) -> List<Pair>? {
+  (slices_per_beat, rate) = (@slices_per_beat else 1, @rate else 44_100)
+  slices = @beats * slices_per_beat
+  slot = match @tempo_thousandths {
+    some(thousandths) => (60 * rate * 1000, thousandths * slices_per_beat)
+    none => (recording.size, slices)
+  }
+
+  if recording.size < slices { return none }
+  if @words.any(word => word.slots() * slot.0 < word.hits() * slot.1) { return none }
+  reach = (@reach_micros else 5000) * rate / 1_000_000
+  mix(recording, slices, @words, reach, slot, @loops else 1)
+}
