@@ -4,8 +4,9 @@ import server/scenarios {
   CommandResult, check_all_or_nothing, check_concurrent, main_host, read_file, read_file_bytes,
   power_loss, remove_file, run_command, write_file,
 }
-import ./helpers { noise, ramp, to_bytes }
-import ./model
+import ./dancer
+import ./helpers { noise, ramp, to_bytes, to_pairs }
+import ./model { Request, nearest }
 
 // Runs a test's commands on a machine that has a recording of 400 frames, and an earlier mix.
 fn with_tool(scene: fn()) {
@@ -67,6 +68,54 @@ test "any command line gives the model's mix" (seed: u64) with scenarios {
     } else {
       expect result.exit_code == 2 and read_file("mix") == "old mix"
     }
+  })
+}
+
+const syllables: List<List<Text>> = [[], ["&"], ["&", "a"], ["e", "&", "a"]]
+
+test "any count sheet says what its mix plays, and when" (seed: u64) with scenarios {
+  var rng = random.new(seed)
+  (beats, per_beat, rate) = (1 + rng.below(3), 1 + rng.below(4), 500 + rng.below(1500))
+
+  // A slot lasts 160 frames or more, so that `dancer` can tell its hits apart.
+  recording = dancer.clicks(beats * per_beat * 160 + rng.below(500), beats * per_beat)
+  fastest = 60_000 * rate / (160 * per_beat)
+  request = Request {
+    beats,
+    words: model.any_words(edit rng, beats, per_beat),
+    loops: 1 + rng.below(5),
+    slices_per_beat: per_beat,
+    tempo_thousandths: if rng.below(3) == 0 { none } else { fastest - rng.below(fastest / 2) },
+    rate,
+    reach_micros: rng.below(50_000),
+  }
+
+  with_tool(() => {
+    write_file("clicks", to_bytes(recording))
+    expect run_command("clicks {request.options()} -o mix -s sheet") == CommandResult {}
+    (mix, sheet) = (to_pairs(read_file_bytes("mix") else []), read_file("sheet") else "")
+    expect run_command("clicks {request.options()} -o mix").stdout == sheet
+
+    rows = dancer.rows(sheet)
+    expect rows.map(row => row.sound) == dancer.sounds_heard(rows, mix)
+
+    slot = request.slot(recording.size)
+    for at, row in rows {
+      (beat, part) = (at / per_beat, at % per_beat)
+      expect row.sample == nearest(at * slot.0, slot.1)
+      expect row.millis == nearest(row.sample * 1000, rate)
+      expect row.eight == beat / 8 + 1
+      expect row.bar == if part == 0 and beat % 4 == 0 { "{beat / 4 + 1}" } else { "" }
+      expect row.count
+        == if part == 0 { "{beat % 8 + 1}" } else { syllables[per_beat - 1][part - 1] }
+    }
+
+    [mix_beats, _, "at", tempo, "BPM", time, "long,", size, "sample", "pairs", "at", hertz, ..] =
+      sheet.words().list() else panic("the sheet begins with its two lines of totals")
+    expect mix_beats == "{rows.size / per_beat}" and rows.size % per_beat == 0
+    expect tempo.to_float() == F64(nearest(60_000 * rate * slot.1, slot.0 * per_beat)) / 1000.0
+    expect dancer.millis(time) == nearest(mix.size * 1000, rate)
+    expect size == "{mix.size}" and hertz == "{rate}"
   })
 }
 

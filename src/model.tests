@@ -30,7 +30,7 @@ pub fn Word.hits(self) -> Int {
   if @stutter > 0 { @stutter } else if @speed == "d" { 2 } else { 1 }
 }
 
-fn nearest(numerator: Int, denominator: Int) -> Int {
+pub fn nearest(numerator: Int, denominator: Int) -> Int {
   below = numerator.floor_div(denominator)
   if 2 * (numerator - below * denominator) < denominator { below } else { below + 1 }
 }
@@ -178,17 +178,18 @@ pub fn Request.options(self) -> Text {
   text
 }
 
+// A slot of the mix lasts `result.0 / result.1` frames, given a recording of this many.
+pub fn Request.slot(self, frames: Int) -> (Int, Int) {
+  slices_per_beat = @slices_per_beat else 1
+  thousandths = @tempo_thousandths else return (frames, @beats * slices_per_beat)
+  (60 * (@rate else 44_100) * 1000, thousandths * slices_per_beat)
+}
+
 // Returns the mix, or none if a slice or a hit would be shorter than a sample.
 pub fn Request.mix_of(self, recording: [Pair]) -> List<Pair>? {
-  (slices_per_beat, rate) = (@slices_per_beat else 1, @rate else 44_100)
-  slices = @beats * slices_per_beat
-  slot = match @tempo_thousandths {
-    some(thousandths) => (60 * rate * 1000, thousandths * slices_per_beat)
-    none => (recording.size, slices)
-  }
-
+  (slices, slot) = (@beats * (@slices_per_beat else 1), @slot(recording.size))
   if recording.size < slices { return none }
   if @words.any(word => word.slots() * slot.0 < word.hits() * slot.1) { return none }
-  reach = (@reach_micros else 5000) * rate / 1_000_000
+  reach = (@reach_micros else 5000) * (@rate else 44_100) / 1_000_000
   mix(recording, slices, @words, reach, slot, @loops else 1)
 }
