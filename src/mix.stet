@@ -3,10 +3,13 @@
 // The pattern is treated as if it had always been playing and never stopped, and the mix is a
 // window on that. So a clip that begins just before the first beat begins at the mix's end, and
 // the mix loops without a seam.
+part heard, proofs/mix
+
 import ./audio { frame_count, frame_size }
 import ./clip { Clip, Source }
 import ./grid { Count, Grid }
 import ./pattern { Step }
+import ./shuffle
 
 // One repeat of a step. `slot` counts from the start of the pattern, and a rest has no clip.
 pub data Cue { slot: Size, step: Step, clip: Clip? }
@@ -20,10 +23,13 @@ pub type Mix {
   extent: Size,  // No clip sounds further than this from its step.
 }
   // The cues follow one another, with no gap or overlap, from the pattern's start to its end.
-  claim is_laid_out(@cues, @pattern_slots)
+  claim @pattern_slots > 0 and is_laid_out(@cues, @pattern_slots)
 
   // Each has its own step's slice, cut at quiet points.
   claim every cue in @cues { has_its_clip(cue, @source, @grid) }
+  claim every cue in @cues {
+    if cue.clip is some(clip) { clip.extent() <= @extent }
+  }
 
 spec fn is_laid_out(cues: [Cue], slots: Int) -> Bool {
   slot_of(cues, 0, slots) == 0 and every at in 0..cues.size {
@@ -77,6 +83,9 @@ pub fn Mix.new(source: Source, steps: [Step], mix_grid: Grid, loops: Count) -> M
     invariant cues.map(cue => cue.step) == written_out(steps[..at])
     invariant is_laid_out(cues, slot)
     invariant every cue in cues { has_its_clip(cue, source, mix_grid) }
+    invariant every cue in cues {
+      if cue.clip is some(played) { played.extent() <= extent }
+    }
 
     if mix_grid.frames * step.slots() < mix_grid.slots * step.hits { fail Unplayable.too_fast }
     clip = step.slice.map(slice => source.cut(slice, step, mix_grid))
@@ -87,6 +96,9 @@ pub fn Mix.new(source: Source, steps: [Step], mix_grid: Grid, loops: Count) -> M
         == written_out(steps[..at]) + range_list(0, done).map(_ => step)
       invariant is_laid_out(cues, slot)
       invariant every cue in cues { has_its_clip(cue, source, mix_grid) }
+      invariant every cue in cues {
+        if cue.clip is some(played) { played.extent() <= extent }
+      }
 
       cues.push(Cue { slot, step, clip })
       slot += step.slots()
@@ -114,15 +126,19 @@ const chunk_frames = 1 << 16
 // Passes all of the mix's bytes to `add`, in order.
 pub fn Mix.write<E>(self, add: fn([u8]) fails E) {
   // Not a sample is missing or extra.
-  claim if succeeds {
-    hand_over.calls.sum(call => call.result else 0) == @length() * frame_size
+  claim if succeeds { bytes_handed_over() == @length() * frame_size }
+
+  // Each chunk holds the mix's next frames, so it doesn't matter where one ends.
+  claim before hand_over(bytes, _) {
+    every at in 0..frame_count(bytes) {
+      audio.pair(bytes, at) == @heard(bytes_handed_over() / frame_size + at)
+    }
   }
 
   frames = @frames()
   var chunk = List.filled(min(chunk_frames, frames) * frame_size, u8(0)), start: Size = 0
   while start < frames {
-    invariant start <= frames
-      and hand_over.calls.sum(call => call.result else 0) == start * frame_size
+    invariant start <= frames and bytes_handed_over() == start * frame_size
 
     size = min(chunk_frames, frames - start)
     @render(start, edit chunk[..size * frame_size])
@@ -137,27 +153,77 @@ fn hand_over<E>(bytes: [u8], add: fn([u8]) fails E) -> Size {
   bytes.size
 }
 
+spec fn bytes_handed_over() -> Int { hand_over.calls.sum(call => call.result else 0) }
+
 // Fills `out` with the mix from frame `start` on.
 fn Mix.render(self, start: Size, edit out: [u8]) {
+  claim every at in 0..frame_count(out) { audio.pair(out, at) == @heard(start + at) }
+
   out.fill(0)
   var slot = @grid.slot_at(start - @extent)
+  prove @grid.nearest_frame(slot, 1) <= start - @extent
+  prove every at in 0..frame_count(out) {
+    @heard_before(start + at, @step_start(slot)) == (0, 0)
+  } by {
+    earlier_steps_are_silent(self, start + at, slot, @step_start(slot))
+  }
+
   while @grid.frame_at(slot) - @extent < start + frame_count(out) {
-    in_pattern = slot.floor_mod(@pattern_slots)
-    cue = @cues[@cues.partition_point(cue => cue.slot <= in_pattern) - 1]
-    first_slot = slot - in_pattern + cue.slot
-    if cue.clip is some(clip) {
-      for hit in 0..cue.step.hits {
-        hit_start = @hit_frame(first_slot, cue.step, hit)
-        hit_end = @hit_frame(first_slot, cue.step, hit + 1)
-        clip.play(@source.recording, edit out, hit_start - start, hit_end - start)
-      }
+    invariant @cue_from(slot) is not none or @grid.nearest_frame(slot, 1) <= start - @extent
+    invariant every at in 0..frame_count(out) {
+      audio.pair(out, at) == @heard_before(start + at, @step_start(slot))
+    }
+
+    (first_slot, cue) = @cue_at(slot)
+    proof next_cue_follows(self, first_slot, cue)
+    prove first_slot == @step_start(slot)
+    @play(cue, first_slot, start, edit out)
+    prove every at in 0..frame_count(out) {
+      audio.pair(out, at) == @heard_before(start + at, first_slot + 1)
     }
 
     slot = first_slot + cue.step.slots()
+  }
+
+  prove every at in 0..frame_count(out) {
+    @heard(start + at) == @heard_before(start + at, slot)
+  } by {
+    later_steps_are_silent(self, start + at, slot, forever())
+  }
+}
+
+// Returns the cue that a slot is part of, after the slot at which it began.
+fn Mix.cue_at(self, slot: Int) -> (Int, Cue) {
+  claim result.0 <= slot < result.0 + result.1.step.slots()
+  claim @cue_from(result.0) == result.1
+
+  in_pattern = slot.floor_mod(@pattern_slots)
+  cue = @cues[@cues.partition_point(cue => cue.slot <= in_pattern) - 1]
+  (slot - in_pattern + cue.slot, cue)
+}
+
+// Adds a cue's hits to `out`, which holds the mix from frame `start` on.
+fn Mix.play(self, cue: Cue, first_slot: Int, start: Size, edit out: [u8]) {
+  claim every at in 0..frame_count(out) {
+    audio.pair(out, at)
+      == @with_hits(audio.pair(old out, at), start + at, cue, first_slot, cue.step.hits)
+  }
+
+  clip = cue.clip else return
+  for hit in 0..cue.step.hits {
+    invariant every at in 0..frame_count(out) {
+      audio.pair(out, at) == @with_hits(audio.pair(old out, at), start + at, cue, first_slot, hit)
+    }
+
+    hit_start = @hit_frame(first_slot, cue.step, hit)
+    hit_end = @hit_frame(first_slot, cue.step, hit + 1)
+    clip.play(@source.recording, edit out, hit_start - start, hit_end - start)
   }
 }
 
 // Returns the frame at which a step's hit begins, counting hits from 0.
 fn Mix.hit_frame(self, first_slot: Int, step: Step, hit: Int) -> Int {
+  claim result == @hit_edge(first_slot, step, hit)
+
   @grid.frame_at(first_slot * step.hits + hit * step.slots(), step.hits)
 }

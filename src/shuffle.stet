@@ -55,7 +55,7 @@ pub spec fn is_sum(out: [u8], before: [u8], at: Int, recording: [u8], from: Int)
     and audio.right(out, at) == clipped(audio.right(before, at) + audio.right(recording, from))
 }
 
-spec fn clipped(sum: Int) -> Int { min(max(sum, -32_768), 32_767) }
+pub spec fn clipped(sum: Int) -> Int { min(max(sum, -32_768), 32_767) }
 
 // Does the few frames that don't fill a block.
 fn add_frames(
