@@ -54,7 +54,7 @@ pub fn Source.cut(self, slice: Slots, step: Step, mix_grid: Grid) -> Clip {
   // recording's own tempo, a plain step always holds its whole slice.
   halves = i128(mix_grid.frames) * step.slots() * step.motion.speed.stride
   room = Int(-(-halves).floor_div(2 * mix_grid.slots * step.hits))
-  prove room == frames_per_hit(step, mix_grid) by { cases step.motion.speed }
+  prove room == frames_per_hit(step, mix_grid)
 
   // A clip always keeps at least half of its sound. This goes by the shortest slice and not by this
   // one, so that neighboring slices agree on the cut between them.
@@ -64,7 +64,6 @@ pub fn Source.cut(self, slice: Slots, step: Step, mix_grid: Grid) -> Clip {
   beat = @grid.frame_at(slice - 1)
   end = min(@grid.frame_at(slice), beat + room)
   prove @grid.frame_at(slice) - beat >= @grid.frames / @grid.slots
-  prove piece == (beat, end) and 4 * reach <= end - beat
   Clip {
     start: cuts.place(@recording, beat, reach),
     end: cuts.place(@recording, end, reach),

@@ -75,7 +75,6 @@ pub fn quietest(recording: [u8], target: Size, reach: Size) -> Size {
   for at in first + 1..last + 1 {
     // `best` is the quietest of the cuts that have been tried.
     invariant first <= best <= last and lowest == loudness(recording, best)
-    invariant every other in first..at { lowest <= loudness(recording, other) }
     invariant best < at
       and every other in first..at { is_preferred(recording, target, best, other) }
 

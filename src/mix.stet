@@ -95,7 +95,6 @@ pub fn Mix.new(source: Source, steps: [Step], mix_grid: Grid, loops: Count) -> M
       invariant cues.map(cue => cue.step)
         == written_out(steps[..at]) + range_list(0, done).map(_ => step)
       invariant is_laid_out(cues, slot)
-      invariant every cue in cues { has_its_clip(cue, source, mix_grid) }
       invariant every cue in cues {
         if cue.clip is some(played) { played.extent() <= extent }
       }

@@ -30,10 +30,8 @@ proof fn next_cue_follows(mix: Mix, slot: Int, cue: Cue) {
   prove cues[if at + 1 == cues.size { 0 } else { at + 1 }].slot
     == if end == slots { 0 } else { end }
   if cue.step.slots() == 2 {
-    prove (slot + 1).floor_mod(slots) == cue.slot + 1
     prove every other in 0..cues.size { cues[other].slot != cue.slot + 1 } by {
       if other < at { cues_are_apart(cues, slots, other, at) }
-      if other > at { cues_are_apart(cues, slots, at, other) }
     }
   }
 }
@@ -51,11 +49,14 @@ proof fn later_is_never_earlier(
   (first, second) =
     (grid.nearest_frame(early, early_per_slot), grid.nearest_frame(late, late_per_slot))
   prove (2 * first - 1) * grid.slots * early_per_slot <= 2 * early * grid.frames
-  prove 2 * late * grid.frames < (2 * second + 1) * grid.slots * late_per_slot
   scale = grid.slots * early_per_slot * late_per_slot
-  prove (2 * first - 1) * scale <= 2 * early * late_per_slot * grid.frames
-  prove early * late_per_slot * grid.frames <= late * early_per_slot * grid.frames
-  prove 2 * late * early_per_slot * grid.frames < (2 * second + 1) * scale
+
+  // Half a frame before the first is no later than the early time, and half a frame after the
+  // second is past the late time.
+  prove (2 * first - 1) * scale
+    <= 2 * early * late_per_slot * grid.frames
+    <= 2 * late * early_per_slot * grid.frames
+    < (2 * second + 1) * scale
 }
 
 proof fn distant_step_is_silent(
