@@ -65,20 +65,23 @@ Each cut moves to the quietest point within `--reach`, and that includes the ear
 Moving a cut doesn't move the drums. The sample that was on the slice's beat goes on the mix's beat, so a piece may begin a little early or late. Where pieces overlap they're added, and where they don't meet there's silence. So at its own tempo, `1 2 3 4` gives a four-beat recording back to the byte.
 
 ## What's proved
-These hold for every input, of the calls that return.
+These hold for every input that's accepted, of the calls that return. They begin with the options and the steps that were read, and end with the bytes that are handed over to be saved.
+- **Length.** The pattern fills a whole number of beats. The mix lasts as long as those beats, times `--loops`, take at `--tempo` or the recording's own, to the nearest sample.
 - **No drift.** Every position on the grid is within half a sample of its exact time, and two bars never differ in length by more than one sample.
-- **Length.** The renderer hands over exactly the samples up to the grid's position for the mix's last beat line. Counting the pattern's beats is only tested.
-- **Left and right.** In either direction and at all three speeds, the SIMD shuffles add the right pair to each place, left to left and right to right.
-- **Quiet cuts.** The search returns a point within the distance that it's given, and none within that distance is quieter. The measure of loudness, the choice of that distance and the rule for ties are only tested.
-- **On the beat.** If a piece includes the sample that was on its slice's beat, that sample is played at the very start of its hit, or in reverse at the very end. Which piece goes with which hit is only tested.
+- **Quiet cuts.** Both cuts of every piece are at the quietest point in the allowed distance, by the measure and the rule for ties above, except that the recording's ends stay put. That distance is the least of `--reach`, a quarter of what a hit has time for, and a quarter of the shortest slice, rounded down to whole pairs. A piece always keeps at least half of its pairs. At the recording's own tempo, neighboring slices that are played with one hit share their cut.
+- **On the beat.** The steps come in the pattern's order, and their hits divide them evenly. Every pair of a piece is played in time with its slice's beat, wherever the cuts went. That beat falls at the very start of its hit, or in reverse at the very end. It isn't heard there if a late cut left it out.
+- **Left and right, and nothing else.** Each pair of the mix is the sum of what the hits play at that moment, left to left and right to right, clipped as each is added. Where none plays there's silence. That covers all six SIMD shuffles, and what spills over the mix's ends.
+- **The recording.** Files are only changed by saves, and nothing is saved to a path unless the system has said that it isn't the recording. Another program could still move files between that question and the save.
+
+src/heard.stet has the definition of the mix that the renderer is proved against.
 
 ## What's only tested
-- Whole mixes are compared with a slow, separate model, on generated patterns, tempos and noise.
-- Reading patterns and options, and the count sheet.
-- The recording is never overwritten, and a kill, a power cut or a failing disk leaves the old mix or the new one.
-- Hour-long mixes are run through the built program, and checked to the byte for drift and length.
+- **Reading the options, the recording and the pattern's letters,** and that a run is refused only when it should be. Generated command lines are run on noise, and the saved mix is compared with a slow, separate model's.
+- **The count sheet.** Generated patterns are played on a recording of clicks. Each row's sound is compared with what's in the mix at that row's sample, and its time, count and bar with the tempo.
+- **Saving.** A kill, a power cut or a failing disk leaves the old mix or the new one. With `--sheet`, the sheet is whole too, and is new only if the mix is. The sheet doesn't replace the mix under another name.
+- **Long mixes.** Hour-long ones are run through the built program, and checked to the byte for drift and length.
 
-Indexes and sums that aren't proved safe are checked as it runs.
+It isn't proved that a run always finishes without a panic. Indexes and sums that aren't proved safe are checked as it runs.
 
 ## Speed
 An hour's mix (635 MB) takes 0.05 s to render and about 0.3 s to save, in under 15 MB of memory. The recording is held in memory, and the mix isn't. On x86-64 with AVX2, the shuffles in src/shuffle.stet do eight pairs at a time, about ten times as fast as a plain loop.
