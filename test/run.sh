@@ -32,6 +32,11 @@ for name in soft hard; do
 done
 expect_text drums AAaaBBbbCCccDDdd
 
+# A printed sheet isn't added to the recording.
+expect_exit 2 sh -c '"$PROGRAM" drums --beats 2 --pattern 2r --out mix >> drums'
+expect_text err 'would overwrite the recording'
+[ "$(cat drums)" = AAaaBBbbCCccDDdd ]
+
 # The sheet doesn't replace the mix through a link to a file that isn't there yet.
 ln -s new link
 for outputs in '--out new --sheet link' '--out link --sheet new'; do
