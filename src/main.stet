@@ -45,7 +45,7 @@ Options is cli.Cli {
   tempo as "-t --tempo BPM"
 }
 
-// The only way that it changes a file is by a save, which replaces all of it or nothing.
+// It can only change a file by a save, which replaces all of it or nothing, or by printing to it.
 claim never uses files except [files.read, io.save_with]
 
 // The ways that a run can fail. Each one holds the message for the user.
@@ -129,6 +129,8 @@ fn plan(recording: [u8], options: Options) -> Mix {
   }
 }
 
+const standard_output: Path = "/dev/stdout"
+
 // `is_within` also compares names that don't exist yet.
 fn is_one_file(a: Path, b: Path) -> Bool { io.is_same_file(a, b) or io.is_within(a, b) }
 
@@ -163,13 +165,18 @@ fn save(mix: Mix, options: Options, out: Path, sheet_path: Path?) {
   }
 }
 
-fn run(options: Options) {
-  // Nothing is saved until it's known not to be the recording.
-  claim before io.save_with(path, _, _) {
-    any read_recording(recording_path) returned _ {
-      io.is_same_file(path, recording_path) returned false
-    }
+spec fn is_known_not_to_be_recording(path: Path) -> Bool {
+  any read_recording(recording_path) returned _ {
+    io.is_same_file(path, recording_path) returned false
   }
+}
+
+fn run(options: Options) {
+  // Nothing is saved or printed until it's known that it won't go to the recording.
+  claim before io.save_with(path, _, _) { is_known_not_to_be_recording(path) }
+  claim before io.with_stdout(_) { is_known_not_to_be_recording(standard_output) }
+  claim never uses Stdout except [io.with_stdout]
+  claim never uses Console except [io.with_stdout]
 
   recording = read_recording(options.recording.path())
   mix = plan(recording, options)

@@ -32,10 +32,29 @@ for name in soft hard; do
 done
 expect_text drums AAaaBBbbCCccDDdd
 
-# A printed sheet isn't added to the recording.
-expect_exit 2 sh -c '"$PROGRAM" drums --beats 2 --pattern 2r --out mix >> drums'
-expect_text err 'would overwrite the recording'
+# A printed sheet doesn't go into the recording or the mix, under any of their names.
+chop='"$PROGRAM" drums --beats 2 --pattern 2r'
+ln -s mix soft_mix
+for redirect in '>>' '1<>'; do
+  for name in drums soft hard; do
+    expect_exit 2 sh -c "$chop --out mix $redirect $name"
+    expect_text err 'would overwrite the recording'
+  done
+
+  for name in mix soft_mix; do
+    expect_exit 2 sh -c "$chop --out mix $redirect $name"
+    expect_text err 'would overwrite the mix'
+  done
+done
 [ "$(cat drums)" = AAaaBBbbCCccDDdd ]
+[ "$(cat mix)" = DDddCCccAAaaAAaaBBbbBBbbAAaaAAaa ]
+
+# It can go anywhere else, and both outputs can be thrown away.
+expect_exit 0 sh -c "$chop --out mix > printed"
+expect_text printed 'slice 2, reversed'
+expect_exit 0 sh -c "$chop --out mix | cat"
+expect_text out 'slice 2, reversed'
+expect_exit 0 sh -c "$chop --out /dev/null > /dev/null"
 
 # The sheet doesn't replace the mix through a link to a file that isn't there yet.
 ln -s new link
