@@ -71,7 +71,7 @@ These hold for every input that's accepted, of the calls that return. They begin
 - **Quiet cuts.** Both cuts of every piece are at the quietest point in the allowed distance, by the measure and the rule for ties above, except that the recording's ends stay put. That distance is the least of `--reach`, a quarter of what a hit has time for, and a quarter of the shortest slice, rounded down to whole pairs. A piece always keeps at least half of its pairs. At the recording's own tempo, neighboring slices that are played with one hit share their cut.
 - **On the beat.** The steps come in the pattern's order, and their hits divide them evenly. Every pair of a piece is played in time with its slice's beat, wherever the cuts went. That beat falls at the very start of its hit, or in reverse at the very end. It isn't heard there if a late cut left it out.
 - **Left and right, and nothing else.** Each pair of the mix is the sum of what the hits play at that moment, left to left and right to right, clipped as each is added. Where none plays there's silence. That covers all six SIMD shuffles, and what spills over the mix's ends.
-- **The recording.** Files are only changed by saves, and nothing is saved to a path unless the system has said that it isn't the recording. Another program could still move files between that question and the save.
+- **The recording.** Neither the mix nor the sheet is saved or printed anywhere until the system has said that it isn't the recording. Another program could still move files between that question and the save.
 
 src/heard.stet has the definition of the mix that the renderer is proved against.
 
@@ -79,7 +79,7 @@ src/heard.stet has the definition of the mix that the renderer is proved against
 - **Reading the options, the recording and the pattern's letters,** and that a run is refused only when it should be. Generated command lines are run on noise, and the saved mix is compared with a slow, separate model's.
 - **Which bytes are left and which are right.** The code and its claims read them with the same two functions, in src/audio.stet.
 - **The count sheet.** Generated patterns are played on a recording of clicks. Each row's sound is compared with what's in the mix at that row's sample, and its time, count and bar with the tempo.
-- **Saving.** The bytes that are handed over reach the file, each once. A kill, a power cut or a failing disk leaves the old mix or the new one. With `--sheet`, the sheet is whole too, and is new only if the mix is. The sheet doesn't replace the mix under another name.
+- **Saving.** The bytes that are handed over reach the file, each once. A kill, a power cut or a failing disk leaves the old mix or the new one. With `--sheet`, the sheet is whole too, and is new only if the mix is. The sheet, saved or printed, doesn't go to the mix under another name.
 - **Long mixes.** Hour-long ones are run through the built program, and checked to the byte for drift and length.
 
 It isn't proved that a run always finishes without a panic. Indexes and sums that aren't proved safe are checked as it runs.

@@ -129,14 +129,12 @@ fn plan(recording: [u8], options: Options) -> Mix {
   }
 }
 
-const standard_output: Path = "/dev/stdout"
-
 // `is_within` also compares names that don't exist yet.
 fn is_one_file(a: Path, b: Path) -> Bool { io.is_same_file(a, b) or io.is_within(a, b) }
 
 fn check_paths(recording: Path, out: Path, sheet_path: Path?) {
   if is_one_file(out, recording) { fail Failure.refused("--out would overwrite the recording") }
-  path = sheet_path else return
+  path = sheet_path else return check_standard_output(recording, out)
   if is_one_file(path, recording) {
     fail Failure.refused("--sheet would overwrite the recording")
   }
@@ -146,6 +144,20 @@ fn check_paths(recording: Path, out: Path, sheet_path: Path?) {
 
 fn check_sheet_is_not_mix(sheet_path: Path, out: Path) {
   if is_one_file(sheet_path, out) { fail Failure.refused("--sheet would overwrite the mix") }
+}
+
+const standard_output: Path = "/dev/stdout"
+
+// A shell can send the printed sheet to any file.
+fn check_standard_output(recording: Path, out: Path) {
+  if io.is_same_file(standard_output, recording) {
+    fail Failure.refused("the printed sheet would overwrite the recording")
+  }
+
+  // A device such as /dev/null can take both.
+  if io.is_same_file(standard_output, out) and io.stat(out)?.kind == :file {
+    fail Failure.refused("the printed sheet would overwrite the mix")
+  }
 }
 
 fn save(mix: Mix, options: Options, out: Path, sheet_path: Path?) {
