@@ -2,8 +2,10 @@
 import random
 import server/scenarios {
   CommandResult, check_all_or_nothing, check_concurrent, main_host, read_file, read_file_bytes,
-  power_loss, remove_file, run_command, write_file,
+  power_loss, remove_file, run_command, set_disk_fault, start_command, write_file,
 }
+import tasks
+import unix
 import ./dancer
 import ./helpers { noise, ramp, to_bytes, to_pairs }
 import ./model { Request, nearest }
@@ -228,6 +230,29 @@ test "whatever fails with --sheet, each file is whole, and the sheet is never ah
     // Running it again finishes the work.
     expect run_command(command) == CommandResult {}
     expect read_file_bytes("mix") == new_mix and read_file("sheet") == reversal_sheet
+  })
+}
+
+test "whenever it's asked to stop, it leaves whole files and nothing else" with scenarios {
+  signal = each(unix.SignalKind.int, :term, :hup)
+  sheet_option = each("", "-s sheet")
+
+  // A save syncs twice, so the signal comes during each sync in turn, and then after the last.
+  delay = 50ms + 100ms * each(0..5)
+  with_tool(() => {
+    set_disk_fault(:slow(100ms))
+    chop = start_command("drums -b 2 -p '2r 1r' --rate 300 -o mix {sheet_option}")
+    _ = tasks.sleep(delay)
+    was_running = chop.exit_code() is none
+    chop.signal(signal)
+    expect chop.wait_for_exit(10s) == if was_running { signal.exit_code() } else { 0 }
+    expect chop.stderr() == ""
+    expect main_host().edit_disk(disk => disk.files.keys().sorted()) == ["drums", "mix", "sheet"]
+
+    has_new_mix = read_file_bytes("mix") == to_bytes(ramp(400).reversed())
+    expect has_new_mix or read_file("mix") == "old mix"
+    expect read_file("sheet") == "old sheet"
+      or (has_new_mix and read_file("sheet") == reversal_sheet)
   })
 }
 

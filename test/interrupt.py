@@ -33,4 +33,9 @@ def interrupt(options, sign):
     assert all(Path(name).read_bytes() == FILES[name] for name in FILES), options
 
 
-interrupt("--pattern 1 --loops 20000 --out mix", signal.SIGINT)
+for sign in [signal.SIGINT, signal.SIGTERM, signal.SIGHUP]:
+    interrupt("--pattern 1 --loops 20000 --out mix", sign)
+    interrupt("--pattern 1 --loops 20000 --out mix --sheet sheet", sign)
+
+# It stops in the middle of a mix, and doesn't finish it first. This one would be 15 TB.
+interrupt("-p 1x64 --loops 1000 --tempo 1 --rate 1000000 --out /dev/null -s sheet", signal.SIGINT)
