@@ -28,4 +28,5 @@
 - `--tempo` is from 1 to 1000, with up to three decimal places. `--beats`, `--loops` and `--rate` go up to a million.
 - `--out` and `--sheet` replace existing files, and can't be pipes. Neither may be the recording, or the other. If they only turn out to be one file once the mix is saved, as with a link to a new file, the mix is kept and the sheet is refused.
 - A printed sheet is refused if the shell has sent it to the recording or the mix, as with `>> drums.raw`.
-- The mix is saved just before the sheet, so a crash or a failing disk between the two can leave a new mix beside an old sheet. Two runs that save to the same names at once can leave one's mix beside the other's sheet.
+- Ctrl-C, SIGTERM or SIGHUP stops a save and removes what it had written. `kill -9`, a second Ctrl-C or a power cut can leave that in a hidden `.NAME.….saving~` file, until the next save to that name.
+- The mix is saved just before the sheet, so Ctrl-C, a crash or a full or failing disk between the two can leave a new mix beside an old sheet. Two runs that save to the same names at once can leave one's mix beside the other's sheet.

@@ -79,7 +79,7 @@ src/heard.stet has the definition of the mix that the renderer is proved against
 - **Reading the options, the recording and the pattern's letters,** and that a run is refused only when it should be. Generated command lines are run on noise, and the saved mix is compared with a slow, separate model's.
 - **Which bytes are left and which are right.** The code and its claims read them with the same two functions, in src/audio.stet.
 - **The count sheet.** Generated patterns are played on a recording of clicks. Each row's sound is compared with what's in the mix at that row's sample, and its time, count and bar with the tempo.
-- **Saving.** The bytes that are handed over reach the file, each once. A kill, a power cut or a failing disk leaves the old mix or the new one. With `--sheet`, the sheet is whole too, and is new only if the mix is. The sheet, saved or printed, doesn't go to the mix under another name.
+- **Saving.** The bytes that are handed over reach the file, each once. A kill, a power cut or a failing disk leaves the old mix or the new one, and Ctrl-C leaves no unfinished file beside it. With `--sheet`, the sheet is whole too, and is new only if the mix is. The sheet, saved or printed, doesn't go to the mix under another name.
 - **Long mixes.** Hour-long ones are run through the built program, and checked to the byte for drift and length.
 
 It isn't proved that a run always finishes without a panic. Indexes and sums that aren't proved safe are checked as it runs.

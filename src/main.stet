@@ -1,7 +1,9 @@
 // The command itself: it reads the arguments and the recording, and saves the mix and its sheet.
 import cli
 import io
+import sockets
 import system
+import tasks
 import ./audio { frame_count, frame_size }
 import ./clip { Source }
 import ./grid { Count, Rate, SlicesPerBeat, Tempo }
@@ -48,8 +50,8 @@ Options is cli.Cli {
 // It can only change a file by a save, which replaces all of it or nothing, or by printing to it.
 claim never uses files except [files.read, io.save_with]
 
-// The ways that a run can fail. Each one holds the message for the user.
-type Failure = refused(Text) | write_failed(Text)
+// The ways that a run can fail. The text is the message for the user.
+type Failure = refused(Text) | write_failed(Text) | interrupted
 
 fn read_recording(path: Path) -> List<u8> {
   recording = io.read(path) catch e { fail Failure.refused("{e}") }
@@ -160,20 +162,40 @@ fn check_standard_output(recording: Path, out: Path) {
   }
 }
 
-fn save(mix: Mix, options: Options, out: Path, sheet_path: Path?) {
-  if sheet_path is some(path) {
-    // One save is inside the other, so that a mistake in either path leaves both files alone.
-    io.save_with(path, add_to_sheet => {
-      sheet.write(mix, options.rate, options.slices_per_beat, add_to_sheet)
-      io.save_with(out, add => mix.write(add))
+// A signal is only noticed at a wait, and writing has none of its own.
+fn add_unless_interrupted(bytes: [u8], add: fn([u8]) fails io.Error) {
+  if not tasks.yield_now() { fail Failure.interrupted }
+  add(bytes)
+}
 
-      // Two names may only turn out to be one file once it exists, as when one is a link to the
-      // other, or the disk ignores case.
-      check_sheet_is_not_mix(path, out)
-    })
-  } else {
-    io.save_with(out, add => mix.write(add))
-    io.with_stdout(add => sheet.write(mix, options.rate, options.slices_per_beat, add))
+fn save_mix(mix: Mix, out: Path) {
+  io.save_with(out, add => mix.write(chunk => add_unless_interrupted(chunk, add)))
+}
+
+fn save(mix: Mix, options: Options, out: Path, sheet_path: Path?) {
+  path = sheet_path else return save_mix(mix, out)
+
+  // One save is inside the other, so that a mistake in either path leaves both files alone.
+  io.save_with(path, add => {
+    sheet.write(mix, options.rate, options.slices_per_beat, row => add_unless_interrupted(row, add))
+    save_mix(mix, out)
+
+    // Two names may only turn out to be one file once it exists, as when one is a link to the
+    // other, or the disk ignores case.
+    check_sheet_is_not_mix(path, out)
+  })
+}
+
+// How long a stopped save has to clean up. A sync of a long mix to a slow disk has to finish first.
+const grace = 1m
+
+// Ctrl-C cancels the saves, so that they remove their unfinished files before it ends the program.
+fn save_until_signal(mix: Mix, options: Options, out: Path, sheet_path: Path?) {
+  (_, signal) =
+    sockets.until_signal([:int, :term, :hup], grace, () => save(mix, options, out, sheet_path))
+  if signal is some(received) {
+    Signals.exit_with_signal(received)
+    fail Failure.interrupted
   }
 }
 
@@ -196,8 +218,12 @@ fn run(options: Options) {
   sheet_path = options.sheet?.path()
   {
     check_paths(options.recording.path(), out, sheet_path)
-    save(mix, options, out, sheet_path)
+    save_until_signal(mix, options, out, sheet_path)
+    if sheet_path is none {
+      io.with_stdout(add => sheet.write(mix, options.rate, options.slices_per_beat, add))
+    }
   } catch io.Error(e) {
+    if e.reason is :canceled { fail Failure.interrupted }
     fail Failure.write_failed("{e}")
   }
 }
@@ -213,6 +239,7 @@ fn main() -> u8 {
     return match failure {
       :refused(message) => report_error(2, message)
       :write_failed(message) => report_error(3, message)
+      :interrupted => 3  // The program ends by the signal, so this code isn't seen.
     }
   }
 

@@ -251,6 +251,7 @@ test "whenever it's asked to stop, it leaves whole files and nothing else" with 
 
     has_new_mix = read_file_bytes("mix") == to_bytes(ramp(400).reversed())
     expect has_new_mix or read_file("mix") == "old mix"
+    if delay < 100ms { expect not has_new_mix }  // A long mix spends most of its time in this sync.
     expect read_file("sheet") == "old sheet"
       or (has_new_mix and read_file("sheet") == reversal_sheet)
   })
