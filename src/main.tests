@@ -136,6 +136,7 @@ test "a recording that can't be used is refused" with scenarios {
       ("LLRR", "the recording has fewer sample pairs than slices"),
       ("LLRRLLRRLL", "the recording ends partway through a pair of 16-bit samples"),
       ("RIFF....WAVEfmt ", "the recording is a WAV file, and has to be raw samples"),
+      ("RF64....WAVEds64", "the recording is a WAV file, and has to be raw samples"),
     ] {
       write_file("bad", contents)
       expect_refusal(command, 2, message)
