@@ -144,6 +144,26 @@ test "a recording that can't be used is refused" with scenarios {
   })
 }
 
+test "every kind of WAV file is refused, and samples that only resemble one aren't" (size: u32)
+    with scenarios {
+  // Plain, big-endian, 64-bit and broadcast 64-bit.
+  kind = each("RIFF", "RIFX", "RF64", "BW64")
+  with_tool(() => {
+    command = "sound -b 1 -p 1 -o mix -s sheet"
+    write_file("sound", concat([kind, size.le_bytes(), "WAVEfmt "]))
+    expect_refusal(command, 2, "the recording is a WAV file, and has to be raw samples")
+
+    for samples in [
+      concat([kind]),
+      concat([kind, size.le_bytes(), "LLRR"]),
+      concat(["LLRRLLRRWAVE"]),
+    ] {
+      write_file("sound", samples)
+      expect run_command(command) == CommandResult {} and read_file_bytes("mix") == samples
+    }
+  })
+}
+
 test "a pattern that can't be played is refused" with scenarios {
   with_tool(() => {
     expect_refusal(
