@@ -65,5 +65,14 @@ for outputs in '--out new --sheet link' '--out link --sheet new'; do
   rm new
 done
 
+# The recording can come through a pipe, which is how a shell passes <(sox drums.wav -t raw -).
+for pipe in /dev/fd/3 /dev/stdin; do
+  for sheet in '' '--sheet sheet'; do
+    rm mix
+    cat drums | expect_exit 0 "$PROGRAM" $pipe --beats 2 --pattern '1 2' --out mix $sheet 3<&0
+    cmp mix drums
+  done
+done
+
 expect_exit 0 "$PROGRAM" --help
 expect_text out usage
