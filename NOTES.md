@@ -24,6 +24,7 @@
 - Where overlapping pieces add up to more than 16 bits, the sum clips.
 - A position that falls halfway between two samples goes to the later one.
 - A WAV file is refused, and so is a recording that ends partway through a pair, or has fewer pairs than slices.
+- The recording may come through a pipe, as with `<(sox drums.wav -t raw -)`.
 - A pattern is refused if one of its hits would be shorter than a sample.
 - `--tempo` is from 1 to 1000, with up to three decimal places. `--beats`, `--loops` and `--rate` go up to a million.
 - `--out` and `--sheet` replace existing files, and can't be pipes. Neither may be the recording, or the other. If they only turn out to be one file once the mix is saved, as with a link to a new file, the mix is kept and the sheet is refused.

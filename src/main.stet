@@ -136,13 +136,10 @@ fn plan(recording: [u8], options: Options) -> Mix {
   }
 }
 
-// `is_within` also compares names that don't exist yet.
-fn is_one_file(a: Path, b: Path) -> Bool { io.is_same_file(a, b) or io.is_within(a, b) }
-
 fn check_paths(recording: Path, out: Path, sheet_path: Path?) {
-  if is_one_file(out, recording) { fail Failure.refused("--out would overwrite the recording") }
+  if io.is_same_file(out, recording) { fail Failure.refused("--out would overwrite the recording") }
   path = sheet_path else return check_standard_output(recording, out)
-  if is_one_file(path, recording) {
+  if io.is_same_file(path, recording) {
     fail Failure.refused("--sheet would overwrite the recording")
   }
 
@@ -150,7 +147,10 @@ fn check_paths(recording: Path, out: Path, sheet_path: Path?) {
 }
 
 fn check_sheet_is_not_mix(sheet_path: Path, out: Path) {
-  if is_one_file(sheet_path, out) { fail Failure.refused("--sheet would overwrite the mix") }
+  // `is_within` also compares names that don't exist yet.
+  if io.is_same_file(sheet_path, out) or io.is_within(sheet_path, out) {
+    fail Failure.refused("--sheet would overwrite the mix")
+  }
 }
 
 const standard_output: Path = "/dev/stdout"
