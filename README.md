@@ -60,7 +60,7 @@ Letters combine, as in `3rhx2`. A pattern has to fill a whole number of beats.
 It exits with 2 if it refuses the options, the pattern or the recording, and with 3 if it can't save.
 
 ## Cuts
-Each cut moves to the quietest point within `--reach`, and that includes the early end of a stutter. It never moves by more than a quarter of the piece that it's cutting. Loudness is the sum of both channels' sample sizes over 32 pairs on each side, weighted from 32 beside the cut down to 1. A tie goes to the nearer point, and then to the earlier.
+Each cut moves to the quietest point within `--reach`, and that includes the early end of a stutter. It never moves by more than a quarter of the piece that it's cutting. Loudness is the sum of both channels' sample sizes over 32 pairs on each side, weighted from 32 beside the cut down to 1, with silence beyond the recording's ends. A tie goes to the nearer point, and then to the earlier.
 
 Moving a cut doesn't move the drums. The sample that was on the slice's beat goes on the mix's beat, so a piece may begin a little early or late. Where pieces overlap they're added, and where they don't meet there's silence. So at its own tempo, `1 2 3 4` gives a four-beat recording back to the byte.
 
@@ -70,8 +70,8 @@ These hold for every input that's accepted, of the calls that return. They begin
 - **No drift.** Every position on the grid is within half a sample of its exact time, and two bars never differ in length by more than one sample.
 - **Quiet cuts.** Both cuts of every piece are at the quietest point in the allowed distance, by the measure and the rule for ties above, except that the recording's ends stay put. That distance is the least of `--reach`, a quarter of what a hit has time for, and a quarter of the shortest slice, rounded down to whole pairs. A piece always keeps at least half of its pairs. At the recording's own tempo, neighboring slices that are played with one hit share their cut.
 - **On the beat.** The steps come in the pattern's order, and their hits divide them evenly. Every pair of a piece is played in time with its slice's beat, wherever the cuts went. That beat falls at the very start of its hit, or in reverse at the very end. It isn't heard there if a late cut left it out.
-- **Left and right, and nothing else.** Each pair of the mix is the sum of what the hits play at that moment, left to left and right to right, clipped as each is added. Where none plays there's silence. That covers all six SIMD shuffles, and what spills over the mix's ends.
-- **The recording.** Neither the mix nor the sheet is saved or printed anywhere until the system has said that it isn't the recording. Another program could still move files between that question and the save.
+- **Left and right, and nothing else.** Each pair of the mix is the sum of what the hits play at that moment, left to left and right to right, clipped as each is added. Where none plays there's silence. That covers all six SIMD shuffles. At the mix's ends, you hear what you would if the pattern played on before and after it.
+- **The recording.** Neither the mix nor the sheet is saved or printed anywhere until the system has said that it isn't the recording. Another program could still move files between that question and the save, and the system can't tell which file a piped recording came from.
 
 src/heard.stet has the definition of the mix that the renderer is proved against.
 

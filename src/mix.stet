@@ -2,7 +2,7 @@
 //
 // The pattern is treated as if it had always been playing and never stopped, and the mix is a
 // window on that. So a clip that begins just before the first beat begins at the mix's end, and
-// the mix loops without a seam.
+// the mix loops, give or take the frame that its length was rounded by.
 part heard, proofs/mix
 
 import ./audio { frame_count, frame_size }
