@@ -10,6 +10,7 @@ import ./grid { Count, Rate, SlicesPerBeat, Tempo }
 import ./mix { Mix }
 import ./pattern
 import ./sheet
+import ./wav
 
 type Reach = Duration where it >= 0s, "can't be negative"
 
@@ -28,7 +29,7 @@ data Options {
   recording: cli.File,
   beats: Count,                        // how many beats the recording has
   pattern: Text,                       // which slices to play, and how
-  out: cli.File,                       // where to save the mix
+  out: cli.File,                       // where to save the mix, as WAV if the name ends in .wav
   sheet: cli.File?,                    // where to save the count sheet, in place of printing it
   loops: Count = 1,                    // how many times to play the pattern
   tempo: Tempo?,                       // the mix's beats a minute, if not the recording's
@@ -136,6 +137,16 @@ fn plan(recording: [u8], options: Options) -> Mix {
   }
 }
 
+// Returns what goes before the mix in a file of this name.
+fn header_for(name: Str, mix: Mix, rate: Rate) -> List<u8> {
+  if not name.ends_with_no_case_ascii(".wav") { return [] }
+  frames = wav.Length.of(mix.frames()) else fail Failure.refused(
+    "the mix has {mix.frames()} sample pairs, and a WAV file holds {wav.max_frames} at most"
+  )
+
+  wav.header(rate, frames)
+}
+
 fn check_paths(recording: Path, out: Path, sheet_path: Path?) {
   if io.is_same_file(out, recording) { fail Failure.refused("--out would overwrite the recording") }
   path = sheet_path else return check_standard_output(recording, out)
@@ -173,17 +184,20 @@ fn add_unless_interrupted(bytes: [u8], add: fn([u8]) fails io.Error) {
   add(bytes)
 }
 
-fn save_mix(mix: Mix, out: Path) {
-  io.save_with(out, add => mix.write(chunk => add_unless_interrupted(chunk, add)))
+fn save_mix(header: [u8], mix: Mix, out: Path) {
+  io.save_with(out, add => {
+    add(header)
+    mix.write(chunk => add_unless_interrupted(chunk, add))
+  })
 }
 
-fn save(mix: Mix, options: Options, out: Path, sheet_path: Path?) {
-  path = sheet_path else return save_mix(mix, out)
+fn save(header: [u8], mix: Mix, options: Options, out: Path, sheet_path: Path?) {
+  path = sheet_path else return save_mix(header, mix, out)
 
   // One save is inside the other, so that a mistake in either path leaves both files alone.
   io.save_with(path, add => {
     sheet.write(mix, options.rate, options.slices_per_beat, row => add_unless_interrupted(row, add))
-    save_mix(mix, out)
+    save_mix(header, mix, out)
 
     // Two names may only turn out to be one file once it exists, as when one is a link to the
     // other, or the disk ignores case.
@@ -195,9 +209,12 @@ fn save(mix: Mix, options: Options, out: Path, sheet_path: Path?) {
 const grace = 1m
 
 // Ctrl-C cancels the saves, so that they remove their unfinished files before it ends the program.
-fn save_until_signal(mix: Mix, options: Options, out: Path, sheet_path: Path?) {
-  (_, signal) =
-    sockets.until_signal([:int, :term, :hup], grace, () => save(mix, options, out, sheet_path))
+fn save_until_signal(header: [u8], mix: Mix, options: Options, out: Path, sheet_path: Path?) {
+  (_, signal) = sockets.until_signal(
+    [:int, :term, :hup],
+    grace,
+    () => save(header, mix, options, out, sheet_path),
+  )
   if signal is some(received) {
     Signals.exit_with_signal(received)
     fail Failure.interrupted
@@ -219,11 +236,12 @@ fn run(options: Options) {
 
   recording = read_recording(options.recording.path())
   mix = plan(recording, options)
+  header = header_for(options.out.text(), mix, options.rate)
   out = options.out.path()
   sheet_path = options.sheet?.path()
   {
     check_paths(options.recording.path(), out, sheet_path)
-    save_until_signal(mix, options, out, sheet_path)
+    save_until_signal(header, mix, options, out, sheet_path)
     if sheet_path is none {
       io.with_stdout(add => sheet.write(mix, options.rate, options.slices_per_beat, add))
     }

@@ -8,6 +8,7 @@ import tasks
 import unix
 import ./dancer
 import ./helpers { noise, ramp, to_bytes, to_pairs }
+import ./riff
 import ./model { Request, nearest }
 
 // Runs a test's commands on a machine that has a recording of 400 frames, and an earlier mix.
@@ -37,6 +38,22 @@ test "it saves the mix, and prints or saves the sheet" with scenarios {
     expect run_command("{command} --sheet sheet") == CommandResult {}
     expect read_file("sheet") == reversal_sheet
     expect run_command("--help").stdout.contains("stutter")
+  })
+}
+
+test "a name that ends in .wav gets a header before the mix, and the same sheet" with scenarios {
+  with_tool(() => {
+    command = "drums -b 2 -p '2r 1r' --rate 300"
+    mix = to_bytes(ramp(400).reversed())
+    for name in ["mix.wav", "Mix.WAV", "a.raw.wAv", ".wav"] {
+      expect run_command("{command} -o {name}") == CommandResult { stdout: reversal_sheet }
+      expect read_file_bytes(name) == riff.plain(300, mix)
+    }
+
+    for name in ["wav", "mixwav", "mix.wave", "mix.wav.raw"] {
+      expect run_command("{command} -o {name} -s sheet.wav") == CommandResult {}
+      expect read_file_bytes(name) == mix and read_file("sheet.wav") == reversal_sheet
+    }
   })
 }
 
@@ -179,6 +196,27 @@ test "a pattern that can't be played is refused" with scenarios {
   })
 }
 
+test "a mix that's too long for a WAV is refused before anything is written" with scenarios {
+  with_tool(() => {
+    write_file("old.wav", "old mix")
+    main_host().edit_disk(disk => { disk.free_bytes = 0 })
+
+    // At 60 BPM, each beat has as many pairs as the rate.
+    expect_refusal(
+      "drums -b 1 -p 1 -t 60 -l 32765 --rate 32771 -o old.wav -s sheet",
+      2,
+      "the mix has 1073741815 sample pairs, and a WAV file holds 1073741814 at most",
+    )
+    expect read_file("old.wav") == "old mix"
+
+    // One pair fewer is only stopped by the disk, and so is a raw mix.
+    fits = "drums -b 1 -p 1 -t 21 -l 1115 --rate 337049 -o old.wav"
+    expect_refusal(fits, 3, "\"old.wav\": the disk is full")
+    raw = "drums -b 1 -p 1 -t 60 -l 32765 --rate 32771 -o mix"
+    expect_refusal(raw, 3, "\"mix\": the disk is full")
+  })
+}
+
 test "a number that's out of range is refused" with scenarios {
   with_tool(() => {
     for option in [
@@ -223,7 +261,8 @@ test "a mistake in either output's path leaves both files alone" with scenarios 
 }
 
 test "whatever fails, the mix is the old one or the new one" with scenarios {
-  with_tool(() => check_all_or_nothing("drums -b 2 -p 1r -o mix"))
+  out = each("mix", "mix.wav")
+  with_tool(() => check_all_or_nothing("drums -b 2 -p 1r -o {out}"))
 }
 
 // Two files can't be replaced in one step, so this asks less than `check_all_or_nothing` does.
