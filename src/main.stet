@@ -7,6 +7,7 @@ import tasks
 import ./audio { frame_count, frame_size }
 import ./clip { Source }
 import ./grid { Count, Rate, SlicesPerBeat, Tempo }
+import ./kind
 import ./mix { Mix }
 import ./pattern
 import ./sheet
@@ -54,17 +55,15 @@ claim never uses files except [files.read, io.save_with]
 // The ways that a run can fail. The text is the message for the user.
 type Failure = refused(Text) | write_failed(Text) | interrupted
 
-fn is_wav(file: [u8]) -> Bool {
-  ["RIFF", "RIFX", "RF64", "BW64"].any(kind => file.starts_with(kind))
-    and file.slice(8, 12) == "WAVE".bytes
-}
-
 fn read_recording(path: Path) -> List<u8> {
   recording = io.read(path) catch e { fail Failure.refused("{e}") }
 
-  // A WAV file's header would play as a click, and push every beat late.
-  if is_wav(recording) {
-    fail Failure.refused("the recording is a WAV file, and has to be raw samples")
+  match kind.of_file(recording) {
+    :raw => {}
+    // A WAV file's header would play as a click, and push every beat late.
+    :wav => fail Failure.refused("the recording is a WAV file, and has to be raw samples")
+    other =>
+      fail Failure.refused("the recording is {other.title}, and has to be WAV or raw samples")
   }
 
   if recording.size % frame_size != 0 {

@@ -153,7 +153,7 @@ test "a recording that can't be used is refused" with scenarios {
       ("LLRR", "the recording has fewer sample pairs than slices"),
       ("LLRRLLRRLL", "the recording ends partway through a pair of 16-bit samples"),
       ("RIFF....WAVEfmt ", "the recording is a WAV file, and has to be raw samples"),
-      ("RF64....WAVEds64", "the recording is a WAV file, and has to be raw samples"),
+      ("RF64....WAVEds64", "the recording is RF64, and has to be WAV or raw samples"),
     ] {
       write_file("bad", contents)
       expect_refusal(command, 2, message)
@@ -168,7 +168,15 @@ test "every kind of WAV file is refused, and samples that only resemble one aren
   with_tool(() => {
     command = "sound -b 1 -p 1 -o mix -s sheet"
     write_file("sound", concat([kind, size.le_bytes(), "WAVEfmt "]))
-    expect_refusal(command, 2, "the recording is a WAV file, and has to be raw samples")
+    expect_refusal(
+      command,
+      2,
+      if kind == "RIFF" {
+        "the recording is a WAV file, and has to be raw samples"
+      } else {
+        "the recording is {kind}, and has to be WAV or raw samples"
+      },
+    )
 
     for samples in [
       concat([kind]),
@@ -177,6 +185,41 @@ test "every kind of WAV file is refused, and samples that only resemble one aren
     ] {
       write_file("sound", samples)
       expect run_command(command) == CommandResult {} and read_file_bytes("mix") == samples
+    }
+  })
+}
+
+test "other kinds of sound file are refused by name" with scenarios {
+  with_tool(() => {
+    for (start, kind) in [
+      ("FORM....AIFF", "AIFF"),
+      ("FORM....AIFC", "AIFF"),
+      (".snd", "AU"),
+      ("fLaC", "FLAC"),
+      ("OggS", "Ogg"),
+      ("ID3", "MP3"),
+      ("....ftyp", "M4A"),
+    ] {
+      for contents in [start, start.pad_end(64, '.')] {
+        write_file("take.wav", contents)
+        expect_refusal(
+          "take.wav -b 1 -p 1 -o mix -s sheet",
+          2,
+          "the recording is {kind}, and has to be WAV or raw samples",
+        )
+      }
+    }
+  })
+}
+
+test "anything else is raw, whatever its name" with scenarios {
+  with_tool(() => {
+    for samples in [
+      "FORM", "FORM....8SVX", "LLRRLLRRAIFF", "flac", "LLRROggS", "ID4.", "ftypLLRR",
+    ] {
+      write_file("take.wav", samples)
+      expect run_command("take.wav -b 1 -p 1 -o mix -s sheet") == CommandResult {}
+      expect read_file("mix") == samples
     }
   })
 }
