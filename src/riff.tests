@@ -1,4 +1,5 @@
 // Builds WAV files for tests. It calls none of the program's code.
+import codec
 
 pub fn chunk(name: Str, body: [u8]) -> List<u8> {
   concat([name, u32(body.size).le_bytes(), body, List.filled(body.size % 2, u8(0))])
@@ -16,6 +17,18 @@ pub fn format(tag: Int, channels: Int, bits: Int, rate: Int) -> List<u8> {
     u32.wrap(rate * block).le_bytes(),
     u16(block).le_bytes(),
     u16(bits).le_bytes(),
+  ])
+}
+
+// The same, with the tag inside a GUID.
+pub fn extensible_format(tag: Int, channels: Int, bits: Int, rate: Int) -> List<u8> {
+  concat([
+    format(0xfffe, channels, bits, rate),
+    u16(22).le_bytes(),  // how many bytes follow
+    u16(bits).le_bytes(),
+    u32(if channels == 1 { 4 } else { 3 }).le_bytes(),  // the speakers
+    u32(tag).le_bytes(),
+    codec.from_hex("00001000800000aa00389b71") else panic("it's hex"),
   ])
 }
 

@@ -2,12 +2,15 @@
 // four letters, a size, that many bytes, and a pad byte if the size is odd.
 import ./audio { frame_size }
 import ./grid { Rate }
+import ./pcm { Channels, Encoding, Format }
 
 // The outer size has 32 bits, and counts 36 bytes of the header as well as the sound.
 pub const max_frames = 1_073_741_814
 pub type Length = Int where 0 <= it <= max_frames
 
 const integer_tag = 1
+const float_tag = 3
+const extensible_tag = 0xfffe
 
 // Returns what goes before this many frames of raw stereo to make them a WAV file.
 pub fn header(rate: Rate, frames: Length) -> List<u8> {
@@ -25,4 +28,93 @@ pub fn header(rate: Rate, frames: Length) -> List<u8> {
   bytes.extend("data")
   bytes.put_le32(u32(frames * frame_size))
   bytes
+}
+
+// A file's sound is `frames` blocks, from byte `start` on.
+pub data Sound { format: Format, rate: Rate, start: Size, frames: Size }
+
+pub type Problem =
+  | no_format
+  | short_format
+  | other_encoding
+  | bad_channels(Int)
+  | bad_block_size
+  | bad_rate(Int)
+  | no_sound
+  | short_sound
+  | partial_block
+
+Problem is Shown {
+  fn text(self) -> Text {
+    match self {
+      :no_format => "the WAV file has no format chunk before its sound"
+      :short_format => "the WAV file's format chunk is too short"
+      :other_encoding => "the WAV file's encoding isn't 16-bit or 24-bit integers, or 32-bit floats"
+      :bad_channels(channels) => "the WAV file has {channels} channels, and has to have one or two"
+      :bad_block_size => "the WAV file's block size doesn't fit its channels and bits"
+      :bad_rate(rate) => "the WAV file's rate is {rate} Hz, and has to be from 1 to 1000000"
+      :no_sound => "the WAV file's sound is missing"
+      :short_sound => "the WAV file's sound is shorter than its header says"
+      :partial_block => "the WAV file's sound ends partway through a block"
+    }
+  }
+}
+
+// A converter that writes to a pipe can't go back to fill in the size, and leaves this.
+const up_to_the_end = 0xffff_ffff
+
+// The file has to be one that begins as a WAV does.
+pub fn find_sound(file: [u8]) -> Sound fails Problem {
+  data_at = find_chunk(file, "data") else fail :no_sound
+  format_at = find_chunk(file[..data_at], "fmt ") else fail :no_format
+  (format, rate) = read_format(file[format_at + 8..format_at + 8 + file.load_le32(format_at + 4)])
+
+  (start, stated_size) = (data_at + 8, file.load_le32(data_at + 4))
+  size = if stated_size == up_to_the_end { file.size - start } else { Int(stated_size) }
+  if size == 0 { fail :no_sound }
+  if size > file.size - start { fail :short_sound }
+  if size % format.block_size() != 0 { fail :partial_block }
+  Sound { format, rate, start, frames: size / format.block_size() }
+}
+
+// Returns where the first chunk of this name begins.
+fn find_chunk(file: [u8], name: [u8]) -> Size? {
+  var at = 12
+  while at + 8 <= file.size {
+    if file[at..at + 4] == name { return at }
+    size = Int(file.load_le32(at + 4))
+    at += 8 + size + size % 2
+  }
+
+  none
+}
+
+fn read_format(chunk: [u8]) -> (Format, Rate) fails Problem {
+  if chunk.size < 16 { fail :short_format }
+  (channel_count, hertz) = (chunk.load_le16(2), chunk.load_le32(4))
+  encoding = encoding_of(read_tag(chunk), chunk.load_le16(14)) else fail :other_encoding
+  channels = Channels.of(channel_count) else fail :bad_channels(channel_count)
+  format = Format { encoding, channels }
+  if chunk.load_le16(12) != format.block_size() { fail :bad_block_size }
+  (format, Rate.of(hertz) else fail :bad_rate(hertz))
+}
+
+// An extensible header names its encoding by a GUID. If that stands for a plain header's tag, it's
+// the tag and then these bytes.
+const guid_tail: [u8] = [0, 0, 0, 0, 0x10, 0, 0x80, 0, 0, 0xaa, 0, 0x38, 0x9b, 0x71]
+
+fn read_tag(chunk: [u8]) -> u16 fails Problem {
+  require chunk.size >= 16
+
+  if chunk.load_le16(0) != extensible_tag { return chunk.load_le16(0) }
+  if chunk.size < 40 { fail :short_format }
+  if chunk[26..40] != guid_tail { fail :other_encoding }
+  chunk.load_le16(24)
+}
+
+table encoding_of(tag: u16, bits: u16) -> Encoding? {
+  wav.integer_tag | 16 => :int16
+  wav.integer_tag | 24 => :int24
+  wav.float_tag   | 32 => :float32
+  _               | _  => none
 }
