@@ -4,10 +4,10 @@ import io
 import sockets
 import system
 import tasks
-import ./audio { frame_count, frame_size }
+import ./audio { frame_count }
 import ./clip { Source }
+import ./decode { Recording }
 import ./grid { Count, Rate, SlicesPerBeat, Tempo }
-import ./kind
 import ./mix { Mix }
 import ./pattern
 import ./sheet
@@ -16,7 +16,7 @@ import ./wav
 type Reach = Duration where it >= 0s, "can't be negative"
 
 // Rebuilds a drum loop from a pattern, and writes the mix and a count sheet.
-// Audio is raw stereo, signed 16-bit little-endian.
+// Audio is WAV, or else raw stereo, signed 16-bit little-endian.
 //
 // A pattern is steps such as "1 2r 3s4 . | 1x2 4h". A step is a slice number,
 // or . for a rest, and then any of:
@@ -28,15 +28,15 @@ type Reach = Duration where it >= 0s, "can't be negative"
 //
 data Options {
   recording: cli.File,
-  beats: Count,                        // how many beats the recording has
-  pattern: Text,                       // which slices to play, and how
-  out: cli.File,                       // where to save the mix, as WAV if the name ends in .wav
-  sheet: cli.File?,                    // where to save the count sheet, in place of printing it
-  loops: Count = 1,                    // how many times to play the pattern
-  tempo: Tempo?,                       // the mix's beats a minute, if not the recording's
+  beats: Count,  // how many beats the recording has
+  pattern: Text,  // which slices to play, and how
+  out: cli.File,  // where to save the mix, as WAV if the name ends in .wav
+  sheet: cli.File?,  // where to save the count sheet, in place of printing it
+  loops: Count = 1,  // how many times to play the pattern
+  tempo: Tempo?,  // the mix's beats a minute, if not the recording's
   slices_per_beat: SlicesPerBeat = 1,  // how finely to slice the recording
-  reach: Reach = 5ms,                  // how far a cut may move to find a quiet point
-  rate: Rate = 44_100,                 // sample pairs a second
+  reach: Reach = 5ms,  // how far a cut may move to find a quiet point
+  rate: Rate?,  // sample pairs a second: a WAV's own, or else 44100 by default
 }
 
 Options is cli.Cli {
@@ -56,35 +56,21 @@ claim never uses files except [files.read, io.save_with]
 type Failure = refused(Text) | write_failed(Text) | interrupted
 
 fn read_recording(path: Path) -> List<u8> {
-  recording = io.read(path) catch e { fail Failure.refused("{e}") }
-
-  match kind.of_file(recording) {
-    :raw => {}
-    // A WAV file's header would play as a click, and push every beat late.
-    :wav => fail Failure.refused("the recording is a WAV file, and has to be raw samples")
-    other =>
-      fail Failure.refused("the recording is {other.title}, and has to be WAV or raw samples")
-  }
-
-  if recording.size % frame_size != 0 {
-    fail Failure.refused("the recording ends partway through a pair of 16-bit samples")
-  }
-
-  recording
+  io.read(path) catch e { fail Failure.refused("{e}") }
 }
 
 // Whether `frames` is how long that many beats last, to within half a frame. They go at --tempo, or
 // without it at the recording's own.
-spec fn is_length_of(frames: Int, beats: Int, recording: [u8], options: Options) -> Bool {
+spec fn is_length_of(frames: Int, beats: Int, recording: Recording, options: Options) -> Bool {
   (numerator, denominator) = match options.tempo {
-    some(tempo) => (beats * 60 * options.rate * 1000, Int(tempo.units))
-    none => (beats * frame_count(recording), Int(options.beats))
+    some(tempo) => (beats * 60 * recording.rate * 1000, Int(tempo.units))
+    none => (beats * frame_count(recording.samples), Int(options.beats))
   }
 
   2 * (frames * denominator - numerator).abs() <= denominator
 }
 
-fn plan(recording: [u8], options: Options) -> Mix {
+fn plan(recording: Recording, options: Options) -> Mix {
   spec slices = options.beats * options.slices_per_beat
 
   // The mix plays the pattern --loops times, and is as long as those beats take.
@@ -110,30 +96,29 @@ fn plan(recording: [u8], options: Options) -> Mix {
 
   // The recording is sliced as asked, and a cut may move by all the whole frames in --reach.
   claim if succeeds {
-    result.source.recording == recording
+    result.source.recording == recording.samples
       and result.source.grid.slots == slices
       and result.source.reach
-        == min(options.reach.micros() * options.rate / 1_000_000, frame_count(recording))
+        == min(options.reach.micros() * recording.rate / 1_000_000, frame_count(recording.samples))
   }
 
-  frames = frame_count(recording)
+  (frames, rate) = (frame_count(recording.samples), recording.rate)
   if frames < options.beats * options.slices_per_beat {
     fail Failure.refused("the recording has fewer sample pairs than slices")
   }
 
   own_grid = grid.of_recording(frames, options.beats, options.slices_per_beat)
-  mix_grid = options.tempo.map(tempo => grid.of_tempo(tempo, options.rate, options.slices_per_beat))
-    else own_grid
+  mix_grid =
+    options.tempo.map(tempo => grid.of_tempo(tempo, rate, options.slices_per_beat)) else own_grid
 
   // This rounds down, so that no cut moves further than was asked.
-  reach = Int(min(i128(options.reach.micros()) * options.rate / 1_000_000, frames))
+  reach = Int(min(i128(options.reach.micros()) * rate / 1_000_000, frames))
   steps = pattern.parse(options.pattern, own_grid.slots, options.slices_per_beat) catch e {
     fail Failure.refused(e.text())
   }
 
-  Mix.new(Source { recording, grid: own_grid, reach }, steps, mix_grid, options.loops) catch e {
-    fail Failure.refused(e.text())
-  }
+  source = Source { recording: recording.samples, grid: own_grid, reach }
+  Mix.new(source, steps, mix_grid, options.loops) catch e { fail Failure.refused(e.text()) }
 }
 
 // Returns what goes before the mix in a file of this name.
@@ -190,12 +175,12 @@ fn save_mix(header: [u8], mix: Mix, out: Path) {
   })
 }
 
-fn save(header: [u8], mix: Mix, options: Options, out: Path, sheet_path: Path?) {
+fn save(header: [u8], mix: Mix, rate: Rate, options: Options, out: Path, sheet_path: Path?) {
   path = sheet_path else return save_mix(header, mix, out)
 
   // One save is inside the other, so that a mistake in either path leaves both files alone.
   io.save_with(path, add => {
-    sheet.write(mix, options.rate, options.slices_per_beat, row => add_unless_interrupted(row, add))
+    sheet.write(mix, rate, options.slices_per_beat, row => add_unless_interrupted(row, add))
     save_mix(header, mix, out)
 
     // Two names may only turn out to be one file once it exists, as when one is a link to the
@@ -208,11 +193,18 @@ fn save(header: [u8], mix: Mix, options: Options, out: Path, sheet_path: Path?) 
 const grace = 1m
 
 // Ctrl-C cancels the saves, so that they remove their unfinished files before it ends the program.
-fn save_until_signal(header: [u8], mix: Mix, options: Options, out: Path, sheet_path: Path?) {
+fn save_until_signal(
+  header: [u8],
+  mix: Mix,
+  rate: Rate,
+  options: Options,
+  out: Path,
+  sheet_path: Path?,
+) {
   (_, signal) = sockets.until_signal(
     [:int, :term, :hup],
     grace,
-    () => save(header, mix, options, out, sheet_path),
+    () => save(header, mix, rate, options, out, sheet_path),
   )
   if signal is some(received) {
     Signals.exit_with_signal(received)
@@ -233,16 +225,17 @@ fn run(options: Options) {
   claim never uses Stdout except [io.with_stdout]
   claim never uses Console except [io.with_stdout]
 
-  recording = read_recording(options.recording.path())
+  file = read_recording(options.recording.path())
+  recording = decode.recording(file, options.rate) catch e { fail Failure.refused(e.text()) }
   mix = plan(recording, options)
-  header = header_for(options.out.text(), mix, options.rate)
+  header = header_for(options.out.text(), mix, recording.rate)
   out = options.out.path()
   sheet_path = options.sheet?.path()
   {
     check_paths(options.recording.path(), out, sheet_path)
-    save_until_signal(header, mix, options, out, sheet_path)
+    save_until_signal(header, mix, recording.rate, options, out, sheet_path)
     if sheet_path is none {
-      io.with_stdout(add => sheet.write(mix, options.rate, options.slices_per_beat, add))
+      io.with_stdout(add => sheet.write(mix, recording.rate, options.slices_per_beat, add))
     }
   } catch io.Error(e) {
     if e.reason is :canceled { fail Failure.interrupted }

@@ -57,6 +57,28 @@ test "a name that ends in .wav gets a header before the mix, and the same sheet"
   })
 }
 
+test "a WAV recording gives its rate to the mix and the sheet, whatever its name" with scenarios {
+  rate_option = each("", "--rate 300")
+  with_tool(() => {
+    write_file("take.raw", riff.plain(300, to_bytes(ramp(400))))
+    command = "take.raw -b 2 -p '2r 1r' {rate_option}"
+    mix = to_bytes(ramp(400).reversed())
+    expect run_command("{command} -o mix") == CommandResult { stdout: reversal_sheet }
+    expect read_file_bytes("mix") == mix
+    expect run_command("{command} -o mix.wav -s sheet") == CommandResult {}
+    expect read_file_bytes("mix.wav") == riff.plain(300, mix)
+      and read_file("sheet") == reversal_sheet
+  })
+}
+
+test "--reach goes by a WAV's rate" with scenarios {
+  with_tool(() => {
+    write_file("take", riff.plain(1000, to_bytes(ramp(400))))
+    expect run_command("take -b 2 -p 1 -o mix").exit_code == 0
+    expect read_file_bytes("mix") == to_bytes(ramp(195)) + List.filled(5 * 4, u8(0))
+  })
+}
+
 test "the mix is as long as its tempo and beats call for" with scenarios {
   with_tool(() => {
     result =
@@ -152,7 +174,7 @@ test "a recording that can't be used is refused" with scenarios {
       ("", "the recording has fewer sample pairs than slices"),
       ("LLRR", "the recording has fewer sample pairs than slices"),
       ("LLRRLLRRLL", "the recording ends partway through a pair of 16-bit samples"),
-      ("RIFF....WAVEfmt ", "the recording is a WAV file, and has to be raw samples"),
+      ("RIFF....WAVEfmt ", "the WAV file's sound is missing"),
       ("RF64....WAVEds64", "the recording is RF64, and has to be WAV or raw samples"),
     ] {
       write_file("bad", contents)
@@ -161,22 +183,20 @@ test "a recording that can't be used is refused" with scenarios {
   })
 }
 
-test "every kind of WAV file is refused, and samples that only resemble one aren't" (size: u32)
+test "no kind of WAV header is played, and samples that only resemble one are" (size: u32)
     with scenarios {
   // Plain, big-endian, 64-bit and broadcast 64-bit.
   kind = each("RIFF", "RIFX", "RF64", "BW64")
   with_tool(() => {
     command = "sound -b 1 -p 1 -o mix -s sheet"
     write_file("sound", concat([kind, size.le_bytes(), "WAVEfmt "]))
-    expect_refusal(
-      command,
-      2,
-      if kind == "RIFF" {
-        "the recording is a WAV file, and has to be raw samples"
-      } else {
-        "the recording is {kind}, and has to be WAV or raw samples"
-      },
-    )
+    message = if kind == "RIFF" {
+      "the WAV file's sound is missing"
+    } else {
+      "the recording is {kind}, and has to be WAV or raw samples"
+    }
+
+    expect_refusal(command, 2, message)
 
     for samples in [
       concat([kind]),
@@ -186,6 +206,39 @@ test "every kind of WAV file is refused, and samples that only resemble one aren
       write_file("sound", samples)
       expect run_command(command) == CommandResult {} and read_file_bytes("mix") == samples
     }
+  })
+}
+
+test "a WAV that can't be used is refused, with the reason" with scenarios {
+  stereo = riff.format(1, 2, 16, 300)
+  with_tool(() => {
+    command = "bad -b 1 -p 1 -o mix -s sheet"
+    for (format, sound, reason) in [
+      (stereo, "LLRRLL", "'s sound ends partway through a block"),
+      (copy stereo[..14], "LLRR", "'s format chunk is too short"),
+      (
+        concat([stereo[..12], [2, 0, 16, 0]]),
+        "LLRR",
+        "'s block size doesn't fit its channels and bits",
+      ),
+      (
+        riff.format(1, 2, 8, 300),
+        "LR",
+        "'s encoding isn't 16-bit or 24-bit integers, or 32-bit floats",
+      ),
+      (riff.format(1, 3, 16, 300), "LLRRCC", " has 3 channels, and has to have one or two"),
+      (riff.format(1, 2, 16, 0), "LLRR", "'s rate is 0 Hz, and has to be from 1 to 1000000"),
+    ] {
+      write_file("bad", riff.file([riff.chunk("fmt ", format), riff.chunk("data", sound)]))
+      expect_refusal(command, 2, "the WAV file{reason}")
+    }
+
+    write_file("bad", riff.file([riff.chunk("data", "LLRR"), riff.chunk("fmt ", stereo)]))
+    expect_refusal(command, 2, "the WAV file has no format chunk before its sound")
+    write_file("bad", riff.plain(300, "LLRRLLRR")[..48])
+    expect_refusal(command, 2, "the WAV file's sound is shorter than its header says")
+    write_file("bad", riff.plain(300, "LLRR"))
+    expect_refusal("{command} --rate 44100", 2, "--rate is 44100, but the WAV file's rate is 300")
   })
 }
 

@@ -1,0 +1,53 @@
+// Turns a file into the raw stereo that's chopped. Nothing after this knows what the file was.
+import ./audio { frame_count, frame_size }
+import ./grid { Rate }
+import ./kind { Kind }
+import ./pcm
+import ./wav { Sound }
+
+pub data Recording { samples: List<u8>, rate: Rate }
+
+pub type Refusal =
+  | other_kind(Kind)
+  | partial_pair
+  | bad_wav(wav.Problem)
+  | other_rate(asked: Rate, actual: Rate)
+
+Refusal is Shown {
+  fn text(self) -> Text {
+    match self {
+      :other_kind(other) => "the recording is {other.title}, and has to be WAV or raw samples"
+      :partial_pair => "the recording ends partway through a pair of 16-bit samples"
+      :bad_wav(problem) => problem.text()
+      :other_rate(asked, actual) => "--rate is {asked}, but the WAV file's rate is {actual}"
+    }
+  }
+}
+
+pub fn recording(take file: List<u8>, rate: Rate?) -> Recording fails Refusal {
+  sound = find_sound(file, rate)
+  (start, end) = (sound.start, sound.start + sound.frames * sound.format.block_size())
+  if sound.format != pcm.raw {
+    return Recording { samples: pcm.to_raw(file[start..end], sound.format), rate: sound.rate }
+  }
+
+  // These samples need no converting, so a long recording isn't held in memory twice.
+  file.truncate(end)
+  file.remove_range(0, start)
+  Recording { samples: file, rate: sound.rate }
+}
+
+fn find_sound(file: [u8], rate: Rate?) -> Sound fails Refusal {
+  match kind.of_file(file) {
+    :raw => {
+      if file.size % frame_size != 0 { fail :partial_pair }
+      Sound { format: pcm.raw, rate: rate else 44_100, start: 0, frames: frame_count(file) }
+    }
+    :wav => {
+      sound = wav.find_sound(file) catch problem { fail :bad_wav(problem) }
+      if rate is some(asked) and asked != sound.rate { fail :other_rate(asked, sound.rate) }
+      sound
+    }
+    other => fail :other_kind(other)
+  }
+}
