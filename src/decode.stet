@@ -1,8 +1,10 @@
-// Turns a file into the raw stereo that's chopped. Nothing after this knows what the file was.
+// Turns a stretch of a file into the raw stereo that's chopped. Nothing after this can tell what
+// kind of file it was, or what lay outside the stretch.
 import ./audio { frame_count, frame_size }
 import ./grid { Rate }
 import ./kind { Kind }
 import ./pcm
+import ./position { Position }
 import ./wav { Sound }
 
 pub data Recording { samples: List<u8>, rate: Rate }
@@ -12,6 +14,8 @@ pub type Refusal =
   | partial_pair
   | bad_wav(wav.Problem)
   | other_rate(asked: Rate, actual: Rate)
+  | past_the_end(to: Int, frames: Int)
+  | backward
 
 Refusal is Shown {
   fn text(self) -> Text {
@@ -20,13 +24,22 @@ Refusal is Shown {
       :partial_pair => "the recording ends partway through a pair of 16-bit samples"
       :bad_wav(problem) => problem.text()
       :other_rate(asked, actual) => "--rate is {asked}, but the WAV file's rate is {actual}"
+      :past_the_end(to, frames) => "--to is at sample pair {to}, but the recording ends at {frames}"
+      :backward => "the stretch is backward: --from is after --to, or after the recording's end"
     }
   }
 }
 
-pub fn recording(take file: List<u8>, rate: Rate?) -> Recording fails Refusal {
+pub fn recording(take file: List<u8>, rate: Rate?, from: Position?, to: Position?) -> Recording
+    fails Refusal {
   sound = find_sound(file, rate)
-  (start, end) = (sound.start, sound.start + sound.frames * sound.format.block_size())
+  first = from?.frame(sound.rate) else 0
+  after_last = to?.frame(sound.rate) else sound.frames
+  if after_last > sound.frames { fail :past_the_end(after_last, sound.frames) }
+  if first > after_last { fail :backward }
+
+  block_size = sound.format.block_size()
+  (start, end) = (sound.start + first * block_size, sound.start + after_last * block_size)
   if sound.format != pcm.raw {
     return Recording { samples: pcm.to_raw(file[start..end], sound.format), rate: sound.rate }
   }

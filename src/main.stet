@@ -10,6 +10,7 @@ import ./decode { Recording }
 import ./grid { Count, Rate, SlicesPerBeat, Tempo }
 import ./mix { Mix }
 import ./pattern
+import ./position { Position }
 import ./sheet
 import ./wav
 
@@ -28,10 +29,12 @@ type Reach = Duration where it >= 0s, "can't be negative"
 //
 data Options {
   recording: cli.File,
-  beats: Count,  // how many beats the recording has
+  beats: Count,  // how many beats the recording has, from --from to --to
   pattern: Text,  // which slices to play, and how
   out: cli.File,  // where to save the mix, as WAV if the name ends in .wav
   sheet: cli.File?,  // where to save the count sheet, in place of printing it
+  from: Position?,  // where the loop starts in the recording, as 62.5 or 1:02.5
+  to: Position?,  // where it ends, also counted from the recording's start
   loops: Count = 1,  // how many times to play the pattern
   tempo: Tempo?,  // the mix's beats a minute, if not the recording's
   slices_per_beat: SlicesPerBeat = 1,  // how finely to slice the recording
@@ -45,6 +48,8 @@ Options is cli.Cli {
   pattern as "-p --pattern STEPS",
   out as "-o --out FILE",
   sheet as "-s --sheet FILE",
+  from as "--from TIME",
+  to as "--to TIME",
   loops as "-l --loops N",
   tempo as "-t --tempo BPM"
 }
@@ -104,7 +109,9 @@ fn plan(recording: Recording, options: Options) -> Mix {
 
   (frames, rate) = (frame_count(recording.samples), recording.rate)
   if frames < options.beats * options.slices_per_beat {
-    fail Failure.refused("the recording has fewer sample pairs than slices")
+    is_whole = options.from is none and options.to is none
+    what = if is_whole { "the recording" } else { "the stretch from --from to --to" }
+    fail Failure.refused("{what} has fewer sample pairs than slices")
   }
 
   own_grid = grid.of_recording(frames, options.beats, options.slices_per_beat)
@@ -226,7 +233,10 @@ fn run(options: Options) {
   claim never uses Console except [io.with_stdout]
 
   file = read_recording(options.recording.path())
-  recording = decode.recording(file, options.rate) catch e { fail Failure.refused(e.text()) }
+  recording = decode.recording(file, options.rate, options.from, options.to) catch e {
+    fail Failure.refused(e.text())
+  }
+
   mix = plan(recording, options)
   header = header_for(options.out.text(), mix, recording.rate)
   out = options.out.path()

@@ -79,6 +79,40 @@ test "--reach goes by a WAV's rate" with scenarios {
   })
 }
 
+test "--from and --to pick a stretch, to the nearest pair" with scenarios {
+  recording = each("drums --rate 100", "take")
+  with_tool(() => {
+    write_file("take", riff.plain(100, to_bytes(ramp(400))))
+    for (options, first, end) in [
+      ("--from 1", 100, 400),
+      ("--to 0:01.5", 0, 150),
+      ("--from 0.104999 --to 2.115", 10, 212),
+      ("--from 0.105 --to 2.114999", 11, 211),
+      ("--from 3.98 --to 4.004999", 398, 400),
+    ] {
+      expect run_command("{recording} {options} -b 2 -p '1 2' -o mix").exit_code == 0
+      expect read_file_bytes("mix") == to_bytes(ramp(400)[first..end])
+    }
+  })
+}
+
+test "a stretch's ends never move, and nothing outside it is heard or affects a cut"
+    with scenarios {
+  // Every cut in the stretch is within 32 pairs of an end.
+  stretch = noise(40, 1)
+  outside = List.filled(100, each((i16(0), i16(0)), (32_767, -32_768)))
+  with_tool(() => {
+    options = "-b 2 -p '2 . 1r 1d 2h' --rate 100 --reach 1s -o mix"
+    write_file("trimmed", to_bytes(stretch))
+    (result, mix) = (run_command("trimmed {options}"), read_file_bytes("mix"))
+    expect result.exit_code == 0
+
+    write_file("take", to_bytes(outside + stretch + outside))
+    expect run_command("take --from 1 --to 1.4 {options}") == result
+    expect read_file_bytes("mix") == mix
+  })
+}
+
 test "the mix is as long as its tempo and beats call for" with scenarios {
   with_tool(() => {
     result =
@@ -274,6 +308,35 @@ test "anything else is raw, whatever its name" with scenarios {
       expect run_command("take.wav -b 1 -p 1 -o mix -s sheet") == CommandResult {}
       expect read_file("mix") == samples
     }
+  })
+}
+
+test "a stretch that can't be used is refused" with scenarios {
+  too_short = "the stretch from --from to --to has fewer sample pairs than slices"
+  backward = "the stretch is backward: --from is after --to, or after the recording's end"
+  with_tool(() => {
+    for (options, message) in [
+      ("--to 4.005", "--to is at sample pair 401, but the recording ends at 400"),
+      ("--from 1 --to 1.03", too_short),
+      ("--from 1.004 --to 1", too_short),
+      ("--from 4", too_short),
+      ("--to 0", too_short),
+      ("--from 2 --to 1", backward),
+      ("--from 4.005", backward),
+      ("--from 9223372036854", backward),
+    ] {
+      command = "drums -b 2 --slices-per-beat 2 -p '1 2' --rate 100 {options} -o mix -s sheet"
+      expect_refusal(command, 2, message)
+    }
+  })
+}
+
+test "a time that's misspelled is refused" with scenarios {
+  option = each("--from", "--to")
+  with_tool(() => {
+    result = run_command("drums -b 2 -p 1 -o mix {option} 1:2")
+    expect result.exit_code == 2 and read_file("mix") == "old mix"
+    expect result.stderr.contains(option) and result.stderr.contains("62.5 or 1:02.5")
   })
 }
 
