@@ -8,8 +8,9 @@ import tasks
 import unix
 import ./dancer
 import ./helpers { noise, ramp, to_bytes, to_pairs }
-import ./riff
 import ./model { Request, nearest }
+import ./riff
+import ./takes
 
 // Runs a test's commands on a machine that has a recording of 400 frames, and an earlier mix.
 fn with_tool(scene: fn()) {
@@ -142,6 +143,30 @@ test "any command line gives the model's mix" (seed: u64) with scenarios {
       expect result.exit_code == 0 and read_file_bytes("mix") == to_bytes(expected)
     } else {
       expect result.exit_code == 2 and read_file("mix") == "old mix"
+    }
+  })
+}
+
+test "any stretch of any WAV gives the mix and sheet that its raw samples do" (seed: u64)
+    with scenarios {
+  var rng = random.new(seed)
+  request = model.any_request(edit rng)
+  rate = request.rate else 44_100
+  recording = takes.any_wav(edit rng, 1 + rng.below([30, 600][rng.below(2)]), rate)
+  (times, stretch) = takes.any_stretch(edit rng, recording.pairs, rate)
+  options = Request { ..request, rate: if rng.below(2) == 0 { none } else { rate } }.options()
+  with_tool(() => {
+    write_file("take", recording.file)
+    write_file("mix.wav", "old mix")
+    result = run_command("take {times} {options} --out mix.wav")
+    if stretch is some(pairs) and request.mix_of(pairs) is some(expected) {
+      expect result.exit_code == 0
+      expect read_file_bytes("mix.wav") == riff.plain(rate, to_bytes(expected))
+
+      write_file("trimmed", to_bytes(pairs))
+      expect run_command("trimmed {request.options()} --out mix") == result
+    } else {
+      expect result.exit_code == 2 and read_file("mix.wav") == "old mix"
     }
   })
 }

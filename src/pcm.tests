@@ -1,4 +1,5 @@
 import ./helpers { to_pairs }
+import ./takes
 
 fn from_int24(level: Int) -> i16 { sample(u32.wrap(level).le_bytes(), 0, :int24) }
 
@@ -34,6 +35,13 @@ test "a float that's halfway between two samples goes up, and the float below it
     half = (F32(level) + 0.5) / 32_768.0
     expect from_float(half) == level + 1
     expect from_float(half.nextafter(-2.0)) == level
+  }
+}
+
+test "floats of every size agree with the model" (fraction: u32) {
+  for sign_and_exponent in 0..512 {
+    bits = u32(sign_and_exponent << 23) | (fraction >> 9)
+    expect from_float(F32.from_bits(bits)) == takes.from_float(bits)
   }
 }
 

@@ -116,4 +116,9 @@ test "a data size of 0xFFFFFFFF means up to the end" {
   expect sound_of(concat([piped, "LLRRllrr"])) == "LLRRllrr".bytes
   expect refusal(concat([piped, "LLRRll"])) == :partial_block
   expect refusal(piped) == :no_sound
+
+  // With no size to be odd, there's no pad byte.
+  mono = concat([riff.file([chunk("fmt ", riff.format(1, 1, 24, 8000))]), piped[36..], "one"])
+  expect sound_of(mono) == "one".bytes
+  expect refusal(mono + [0]) == :partial_block
 }
