@@ -511,3 +511,156 @@ test "a disk with room for the sheet but not the mix leaves both files alone" wi
 test "two runs at once leave one run's mix" with scenarios {
   with_tool(() => check_concurrent("drums -b 2 -p 1r -o mix", "drums -b 2 -p 2h -o mix"))
 }
+
+// The rest are the owner's own examples of WAV files and stretches.
+
+fn first_drums() -> List<u8> {
+  concat([
+    "hsreltpusctapirhgwprrpmuehueqmxavycfysbjyaiptxmwznmxzsoeldbepgivnyujnqmslrsnshkvaitvwfwkrs",
+    "sdwugusijdcpupclzcneajnyndbttybmwskriqhbjacdtrbgnjtiewbkklemmoqmutvrdt",
+  ])
+}
+
+const first_sheet = """
+  8 beats at 120 BPM
+  0:04.000 long, 80 sample pairs at 20 Hz
+
+  Eight 1
+    bar  count       time     sample  sound
+      1      1   0:00.000          0  slice 1
+             2   0:00.500         10  slice 2, reversed
+             3   0:01.000         20  slice 3, 2 hits
+             4   0:01.500         30  slice 4
+      2      5   0:02.000         40  slice 1
+             6   0:02.500         50  slice 2, reversed
+             7   0:03.000         60  slice 3, 2 hits
+             8   0:03.500         70  slice 4
+
+  """
+
+const second_sheet = """
+  4 beats at 120 BPM
+  0:02.000 long, 40 sample pairs at 20 Hz
+
+  Eight 1
+    bar  count       time     sample  sound
+      1      1   0:00.000          0  slice 8
+             2   0:00.500         10  slice 1, half speed
+             3   0:01.000         20  (hold)
+             4   0:01.500         30  rest
+
+  """
+
+test "a WAV mix can be chopped again, but only at its own rate" with scenarios {
+  with_tool(() => {
+    write_file("drums.raw", first_drums())
+    expect run_command("drums.raw -b 4 -p '1 2r 3s2 4' -l 2 --rate 20 -o Mix.WAV")
+      == CommandResult { stdout: first_sheet }
+    expect run_command("Mix.WAV -b 8 -p '8 1h .' -o again.raw")
+      == CommandResult { stdout: second_sheet }
+    expect_refusal(
+      "Mix.WAV -b 8 -p 1 --rate 44100 -o other.wav",
+      2,
+      "--rate is 44100, but the WAV file's rate is 20",
+    )
+    expect read_file_bytes("other.wav") is none
+  })
+}
+
+fn stereo_sound() -> List<u8> {
+  concat([
+    "zqinuxwhjniqjrkaznskamtsuebuukolvltwixpasbvaliuojstkflfkyltijzmdyasvxejqhuzihkfvnuwddtkkvh",
+    "ozfckxugsoihzdbqgkzsfikzucztlsenjqziolunjnsnbnegaptqnrwhbxoyvxqjrkhcsjdzhbbzwqgnsbapxdfqjh",
+    "vaqrnbtdkeirpzzblhgdrdfhzizeapusmbyihitqqnbpkyabyebdbcpbwcqqpkfkclmumsjligknderawxmzcsfblo",
+    "tuzrmuzbtnblupywknwnoahgriwscznhneaklrzidowdxvqzmvdxksrdzswapehymbqcsdvmfakdadvpwjsjzcbysq",
+    "qwhdrxdrbrksfchfuhotwymiltmlrncmqhnxfnwsysvqvpeumefdpxpwqosxfeiygesqkhwryjvwntssigjaipzmgf",
+    "slhkpyenwpwtgosurapxcmzxbohhuwyvcgihgyieftwvbifbkfncxzcdcijblo",
+  ])
+}
+
+const stereo_sheet = """
+  4 beats at 120 BPM
+  0:02.000 long, 128 sample pairs at 64 Hz
+
+  Eight 1
+    bar  count       time     sample  sound
+      1      1   0:00.000          0  slice 4
+             2   0:00.500         32  slice 3, reversed
+             3   0:01.000         64  slice 2, double speed, 2 hits
+             4   0:01.500         96  slice 1
+
+  """
+
+test "a take with chunks on both sides of its sound" with scenarios {
+  with_tool(() => {
+    write_file("take", riff.file([
+      riff.chunk("JUNK", "datax"),
+      riff.chunk("fmt ", riff.format(1, 2, 16, 64)),
+      riff.chunk("data", stereo_sound()),
+      riff.chunk("LIST", "INFO"),
+    ]))
+    expect run_command("take -b 4 -p '4 3r 2d 1' --rate 64 -o mix.wav")
+      == CommandResult { stdout: stereo_sheet }
+  })
+}
+
+fn mono_sound() -> List<u8> {
+  concat([
+    "sxvkaakknmpcgusxpmerkdicvndoqidqwlvylyojvvvuzidykvsrqdvpqlbwjvxsxfuuxuefluoddrekuxutnrjufo",
+    "pjzfwcdwfyrrsxmldiimbebpqihwyqlkmorzyclpdeisdvdsyxdfwgsnvxmxestemzgrqfsfgilzjazonmkrsjupqv",
+    "wjvpatgxuadyyvhpfquoggzqgbquodsjveeozctbalthqcprakkklwwectybwcxkzgcgnwyhpkdzbncgwfmppwcrng",
+    "upjaooywmofobxilloqltmhazgizleorgfgafsmqfuaedtfopfbamoknbwwbhmbmpahhdmpgfktdldtbzxjizozjph",
+    "riakulkcbvncstadavcafqbpbguqkgypkzplvbmjytumcjfndqmrkrvymfxxmrlflznohoywplifqxytwwmpbefwya",
+    "ocywvvdkhtzubtbooxuklacgmzdksjdocughwbeuesadhjghrqnqytkzrzgoftcbzdtadgicdomhvtdupyvwlmtvoy",
+    "djtomgdraojxucklgpycrvxlnzuctqghlbkhnocigkfxgxgxtowrnlgtnpynpsbjafdaxejqqbupbgxgipnbloxgxz",
+    "jedojnocgepyzwjmzulfnjopqrhljjaollzjxhzqaaeuqerafbagyzolzlrbpfhainkbtrzdojihvzpnxikbanbuvf",
+    "yzshexyznqykreiafbapubooqvytqnlqufjfcverdnylooizioj",
+  ])
+}
+
+const mono_sheet = """
+  4 beats at 120 BPM
+  0:02.000 long, 200 sample pairs at 100 Hz
+
+  Eight 1
+    bar  count       time     sample  sound
+      1      1   0:00.000          0  slice 1
+             2   0:00.500         50  slice 2
+             3   0:01.000        100  slice 3
+             4   0:01.500        150  slice 4
+
+  """
+
+test "a stretch of a 24-bit mono take" with scenarios {
+  with_tool(() => {
+    format = riff.chunk("fmt ", riff.format(1, 1, 24, 100))
+    write_file("take.wav", riff.file([format, riff.chunk("data", mono_sound())]))
+    expect run_command("take.wav --from 0.105 --to 0:02.114 -b 4 -p '1 2 3 4' -o mix.wav")
+      == CommandResult { stdout: mono_sheet }
+    expect_refusal(
+      "take.wav --to 2.575 -b 4 -p '1 2 3 4' -o late.wav",
+      2,
+      "--to is at sample pair 258, but the recording ends at 257",
+    )
+    expect read_file_bytes("late.wav") is none
+  })
+}
+
+test "a FLAC file that's named as a WAV, and a mix of 18 minutes at a million pairs a second"
+    with scenarios {
+  with_tool(() => {
+    write_file("take.wav", "fLaCqeskeqbnphostiakstrdpeizwyidnvclbqpyuogjlfummkbigbkktmrjbeni")
+    expect_refusal(
+      "take.wav -b 4 -p '1 2 3 4' -o mix.wav",
+      2,
+      "the recording is FLAC, and has to be WAV or raw samples",
+    )
+    write_file("drums.raw", "ncphgxcwqdxuduaj")
+    expect_refusal(
+      "drums.raw -b 1 -p 1x18 -t 1 --rate 1000000 -o long.wav",
+      2,
+      "the mix has 1080000000 sample pairs, and a WAV file holds 1073741814 at most",
+    )
+    expect read_file_bytes("mix.wav") is none and read_file_bytes("long.wav") is none
+  })
+}
