@@ -45,8 +45,8 @@ pub fn recording(take file: List<u8>, rate: Rate?, from: Position?, to: Position
   }
 
   // These samples need no converting, so a long recording isn't held in memory twice.
-  file.truncate(end)
-  file.remove_range(0, start)
+  if start > 0 { file.copy_items(start, 0, end - start) }
+  file.truncate(end - start)
   Recording { samples: file, rate: sound.rate }
 }
 
