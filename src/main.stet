@@ -130,6 +130,9 @@ fn plan(recording: Recording, options: Options) -> Mix {
 
 // Returns what goes before the mix in a file of this name.
 fn header_for(name: Str, mix: Mix, rate: Rate) -> List<u8> {
+  // Only a WAV is refused, and only if it can't hold the mix.
+  claim fails == (name.ends_with_no_case_ascii(".wav") and mix.length() > 1_073_741_814)
+
   if not name.ends_with_no_case_ascii(".wav") { return [] }
   frames = wav.Length.of(mix.frames()) else fail Failure.refused(
     "the mix has {mix.frames()} sample pairs, and a WAV file holds {wav.max_frames} at most"
@@ -231,6 +234,17 @@ fn run(options: Options) {
   claim before io.with_stdout(_) { is_known_not_to_be_recording(standard_output) }
   claim never uses Stdout except [io.with_stdout]
   claim never uses Console except [io.with_stdout]
+
+  // A WAV's header has the recording's rate and the mix's exact length. A raw mix has no header.
+  claim before save_mix(saved_header, saved_mix, _) {
+    if options.out.text().ends_with_no_case_ascii(".wav") {
+      any plan(planned, _) returned _ {
+        wav.is_header(saved_header, planned.rate, saved_mix.length())
+      }
+    } else {
+      saved_header.is_empty()
+    }
+  }
 
   file = read_recording(options.recording.path())
   recording = decode.recording(file, options.rate, options.from, options.to) catch e {

@@ -14,6 +14,8 @@ const extensible_tag = 0xfffe
 
 // Returns what goes before this many frames of raw stereo to make them a WAV file.
 pub fn header(rate: Rate, frames: Length) -> List<u8> {
+  claim is_header(result, rate, frames)
+
   var bytes = List<u8>()
   bytes.extend("RIFF")
   bytes.put_le32(u32(36 + frames * frame_size))
@@ -28,6 +30,23 @@ pub fn header(rate: Rate, frames: Length) -> List<u8> {
   bytes.extend("data")
   bytes.put_le32(u32(frames * frame_size))
   bytes
+}
+
+// Whether this is the plain header for that much 16-bit stereo, with nothing after the sound.
+pub spec fn is_header(bytes: [u8], rate: Int, frames: Int) -> Bool {
+  bytes.size == 44
+    and bytes[..4] == "RIFF".bytes
+    and bytes.load_le32(4) == 44 + 4 * frames - 8
+    and bytes[8..16] == "WAVEfmt ".bytes
+    and bytes.load_le32(16) == 16
+    and bytes.load_le16(20) == 1
+    and bytes.load_le16(22) == 2
+    and bytes.load_le32(24) == rate
+    and bytes.load_le32(28) == 4 * rate
+    and bytes.load_le16(32) == 4
+    and bytes.load_le16(34) == 16
+    and bytes[36..40] == "data".bytes
+    and bytes.load_le32(40) == 4 * frames
 }
 
 // A file's sound is `frames` blocks, from byte `start` on.
