@@ -30,8 +30,57 @@ Refusal is Shown {
   }
 }
 
+// Whether the recording is the file's sound from --from up to --to, pair for pair, at its rate.
+pub spec fn is_stretch_of(
+  stretch: Recording,
+  file: [u8],
+  rate: Rate?,
+  from: Position?,
+  to: Position?,
+) -> Bool {
+  any sound: Sound {
+    is_sound_of(sound, file, rate) and is_cut_from(stretch, sound, file, from, to)
+  }
+}
+
+spec fn is_sound_of(sound: Sound, file: [u8], rate: Rate?) -> Bool {
+  if file.starts_with("RIFF") and file.slice(8, 12) == "WAVE".bytes {
+    return wav.is_sound_of(sound, file) and (rate is none or rate == sound.rate)
+  }
+
+  sound.format.encoding is :int16
+    and sound.format.channels == 2
+    and sound.rate == (rate else 44_100)
+    and sound.start == 0
+    and 4 * sound.frames == file.size
+}
+
+spec fn is_cut_from(
+  stretch: Recording,
+  sound: Sound,
+  file: [u8],
+  from: Position?,
+  to: Position?,
+) -> Bool {
+  first = if from is some(time) { nearest_frame(time, sound.rate) } else { 0 }
+  end = if to is some(time) { nearest_frame(time, sound.rate) } else { sound.frames }
+  stretch.rate == sound.rate
+    and end <= sound.frames
+    and stretch.samples.size == 4 * (end - first)
+    and every at in 0..end - first {
+      audio.pair(stretch.samples, at)
+        == sound.format.pair(file, sound.start + (first + at) * sound.format.block_size())
+    }
+}
+
+spec fn nearest_frame(time: Position, rate: Int) -> Int {
+  (2 * time.micros * rate + 1_000_000) / 2_000_000
+}
+
 pub fn recording(take file: List<u8>, rate: Rate?, from: Position?, to: Position?) -> Recording
     fails Refusal {
+  claim if succeeds { is_stretch_of(result, old file, rate, from, to) }
+
   sound = find_sound(file, rate)
   first = from?.frame(sound.rate) else 0
   after_last = to?.frame(sound.rate) else sound.frames
@@ -51,6 +100,8 @@ pub fn recording(take file: List<u8>, rate: Rate?, from: Position?, to: Position
 }
 
 fn find_sound(file: [u8], rate: Rate?) -> Sound fails Refusal {
+  claim if succeeds { is_sound_of(result, file, rate) }
+
   match kind.of_file(file) {
     :raw => {
       if file.size % frame_size != 0 { fail :partial_pair }

@@ -235,6 +235,13 @@ fn run(options: Options) {
   claim never uses Stdout except [io.with_stdout]
   claim never uses Console except [io.with_stdout]
 
+  // What's chopped is just the stretch that was asked for, as raw stereo.
+  claim before plan(planned, _) {
+    any read_recording(_) returned contents {
+      decode.is_stretch_of(planned, contents, options.rate, options.from, options.to)
+    }
+  }
+
   // A WAV's header has the recording's rate and the mix's exact length. A raw mix has no header.
   claim before save_mix(saved_header, saved_mix, _) {
     if options.out.text().ends_with_no_case_ascii(".wav") {

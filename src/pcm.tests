@@ -1,7 +1,7 @@
 import ./helpers { to_pairs }
 import ./takes
 
-fn from_int24(level: Int) -> i16 { sample(u32.wrap(level).le_bytes(), 0, :int24) }
+fn from_int24(value: Int) -> i16 { sample(u32.wrap(value).le_bytes(), 0, :int24) }
 
 test from_int24 {
   127        => 0
@@ -31,10 +31,10 @@ test from_float {
 }
 
 test "a float that's halfway between two samples goes up, and the float below it goes down" {
-  for level in -32_768..32_767 {
-    half = (F32(level) + 0.5) / 32_768.0
-    expect from_float(half) == level + 1
-    expect from_float(half.nextafter(-2.0)) == level
+  for below in -32_768..32_767 {
+    half = (F32(below) + 0.5) / 32_768.0
+    expect from_float(half) == below + 1
+    expect from_float(half.nextafter(-2.0)) == below
   }
 }
 

@@ -40,5 +40,7 @@ fn read_decimals(digits: Str) -> Int? {
 
 // Returns the frame that's nearest, or the later of two. It may be far past the recording's end.
 pub fn Position.frame(self, rate: Rate) -> Int {
+  claim -500_000 < result * 1_000_000 - @micros * rate <= 500_000
+
   Int((i128(@micros) * rate + micros_per_second / 2) / micros_per_second)
 }

@@ -79,11 +79,51 @@ Problem is Shown {
   }
 }
 
+// Whether this is all of the first data chunk's body and nothing else, in the format and at the
+// rate that a format chunk before it gives.
+pub spec fn is_sound_of(sound: Sound, file: [u8]) -> Bool {
+  data_at = chunk_from(file, "data", 12) else return false
+  format_at = chunk_from(file[..data_at], "fmt ", 12) else return false
+  format_chunk =
+    file.slice(format_at + 8, format_at + 8 + file.load_le32(format_at + 4)) else return false
+  (size, stated_size) = (sound.frames * sound.format.block_size(), file.load_le32(data_at + 4))
+  is_format(format_chunk, sound.format, sound.rate)
+    and sound.start == data_at + 8
+    and sound.start + size <= file.size
+    and if stated_size == 0xffff_ffff {
+      sound.start + size == file.size
+    } else {
+      size == stated_size
+    }
+}
+
+// The first chunk of this name, going a chunk at a time from the one at byte `at`.
+spec fn chunk_from(file: [u8], name: [u8], at: Int) -> Int? {
+  claim if result is some(found) { 0 <= at <= found <= file.size - 8 }
+  decreases file.size - at
+
+  if not (0 <= at <= file.size - 8) { return none }
+  if file[at..at + 4] == name { return at }
+  chunk_from(file, name, at + 8 + 2 * Int(file.load_le32(at + 4)).ceil_div(2))
+}
+
+spec fn is_format(chunk: [u8], format: Format, rate: Int) -> Bool {
+  tag = if chunk.le16(0) == 0xfffe { chunk.le16(24) } else { chunk.le16(0) }
+  chunk.size >= 16
+    and tag == (if format.encoding is :float32 { 3 } else { 1 })
+    and chunk.load_le16(2) == format.channels
+    and chunk.load_le32(4) == rate
+    and chunk.load_le16(12) == format.channels * format.encoding.size
+    and chunk.load_le16(14) == 8 * format.encoding.size
+}
+
 // A converter that writes to a pipe can't go back to fill in the size, and leaves this.
 const up_to_the_end = 0xffff_ffff
 
 // The file has to be one that begins as a WAV does.
 pub fn find_sound(file: [u8]) -> Sound fails Problem {
+  claim if succeeds { is_sound_of(result, file) }
+
   data_at = find_chunk(file, "data") else fail :no_sound
   format_at = find_chunk(file[..data_at], "fmt ") else fail :no_format
   (format, rate) = read_format(file[format_at + 8..format_at + 8 + file.load_le32(format_at + 4)])
@@ -98,8 +138,12 @@ pub fn find_sound(file: [u8]) -> Sound fails Problem {
 
 // Returns where the first chunk of this name begins.
 fn find_chunk(file: [u8], name: [u8]) -> Size? {
+  claim result == chunk_from(file, name, 12)
+
   var at = 12
   while at + 8 <= file.size {
+    invariant at >= 12 and chunk_from(file, name, at) == chunk_from(file, name, 12)
+
     if file[at..at + 4] == name { return at }
     size = Int(file.load_le32(at + 4))
     at += 8 + size + size % 2
@@ -109,6 +153,8 @@ fn find_chunk(file: [u8], name: [u8]) -> Size? {
 }
 
 fn read_format(chunk: [u8]) -> (Format, Rate) fails Problem {
+  claim if succeeds { is_format(chunk, result.0, result.1) }
+
   if chunk.size < 16 { fail :short_format }
   (channel_count, hertz) = (chunk.load_le16(2), chunk.load_le32(4))
   encoding = encoding_of(read_tag(chunk), chunk.load_le16(14)) else fail :other_encoding
