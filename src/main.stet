@@ -242,6 +242,11 @@ fn run(options: Options) {
     }
   }
 
+  // What's saved is the mix that was planned from it.
+  claim before save_mix(_, saved_mix, _) {
+    any plan(_, _) returned planned_mix { identical(saved_mix, planned_mix) }
+  }
+
   // A WAV's header has the recording's rate and the mix's exact length. A raw mix has no header.
   claim before save_mix(saved_header, saved_mix, _) {
     if options.out.text().ends_with_no_case_ascii(".wav") {

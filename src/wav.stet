@@ -124,8 +124,13 @@ const up_to_the_end = 0xffff_ffff
 pub fn find_sound(file: [u8]) -> Sound fails Problem {
   claim if succeeds { is_sound_of(result, file) }
 
+  // No damage to a file can crash or hang the search.
+  claim never panics
+  claim terminates
+
   data_at = find_chunk(file, "data") else fail :no_sound
   format_at = find_chunk(file[..data_at], "fmt ") else fail :no_format
+  proof format_ends_before_data(file, 12, format_at, data_at)
   (format, rate) = read_format(file[format_at + 8..format_at + 8 + file.load_le32(format_at + 4)])
 
   (start, stated_size) = (data_at + 8, file.load_le32(data_at + 4))
@@ -134,6 +139,19 @@ pub fn find_sound(file: [u8]) -> Sound fails Problem {
   if size > file.size - start { fail :short_sound }
   if size % format.block_size() != 0 { fail :partial_block }
   Sound { format, rate, start, frames: size / format.block_size() }
+}
+
+// Both searches pass the same chunks, so the one for the data went over all of the format chunk.
+proof fn format_ends_before_data(file: [u8], at: Int, format_at: Int, data_at: Int) {
+  require chunk_from(file, "data", at) == data_at
+  require chunk_from(file[..data_at], "fmt ", at) == format_at
+  claim format_at + 8 + file.load_le32(format_at + 4) <= data_at
+  decreases file.size - at
+
+  if at < format_at {
+    next = at + 8 + 2 * Int(file.load_le32(at + 4)).ceil_div(2)
+    format_ends_before_data(file, next, format_at, data_at)
+  }
 }
 
 // Returns where the first chunk of this name begins.
