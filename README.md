@@ -1,11 +1,11 @@
 # Dance Loop Chopper
 `chop` rebuilds a drum loop from a typed pattern of reversals, stutters and speed changes, and keeps every slice on the beat. It writes the mix, and a count sheet for the dancers.
 
-Audio goes in and comes out as raw stereo: signed 16-bit little-endian samples, left first, with no header. Trim the recording to a whole number of beats, starting on the first.
+Audio goes in and comes out as WAV, or as raw stereo: signed 16-bit little-endian samples, left first, with no header. The loop has to be a whole number of beats, starting on the first. If the take has more, pick the loop out with `--from` and `--to`.
 
     stet build -o tmp/chop
     python3 test/drums.py > tmp/drums.raw    # two bars to try it on
-    tmp/chop tmp/drums.raw --beats 8 --pattern "1 2r 3s4 4 | 1d 6h 8r" --out tmp/mix.raw
+    tmp/chop tmp/drums.raw --beats 8 --pattern "1 2r 3s4 4 | 1d 6h 8r" --out tmp/mix.wav
 
 That prints the sheet:
 
@@ -26,7 +26,22 @@ That prints the sheet:
 This slices on every half beat, and makes a slower three minutes to practice to:
 
     tmp/chop tmp/drums.raw --beats 8 --slices-per-beat 2 --pattern "1x2 3 . 4r 1 3s3 7d" \
-      --tempo 84 --loops 63 --out tmp/mix.raw --sheet tmp/counts.txt
+      --tempo 84 --loops 63 --out tmp/mix.wav --sheet tmp/counts.txt
+
+This takes a bar from a minute into a WAV take:
+
+    tmp/chop take.wav --from 1:02.5 --to 1:05 --beats 4 --pattern "1 2r 3s4 4" --out tmp/mix.wav
+
+## Files
+**The recording** is known by its first bytes, whatever its name, and may come through a pipe.
+- A WAV may have one or two channels of 16-bit or 24-bit integers or 32-bit floats, under a plain or an extensible header, which gives the rate. Mono plays on both sides. A 24-bit sample is divided by 256, and a float is multiplied by 32768. Both round to the nearest, a half upward, and clip to 16 bits. A float that isn't a number becomes 0.
+- Its other chunks are skipped. A data size of 0xFFFFFFFF, as converters write to a pipe, means that everything up to the end is sound.
+- Other WAVs and damaged ones are refused, and so are RIFX, RF64, BW64, AIFF, AU, FLAC, Ogg, M4A, and MP3 that starts with an ID3 tag.
+- Anything else is taken to be raw. **An untagged MP3 can't be told from raw samples, and may play as loud noise.**
+
+**The loop** runs from the pair at `--from`, and stops before the one at `--to`. A time is seconds, or minutes and two-digit seconds, with up to six decimals: `62.5` or `1:02.5`. Both count from the start of the file's sound, and go to the nearest pair, a half to the later one. That stretch is treated just as a recording trimmed there would be, and it's what the sections below mean by the recording.
+
+**The mix** is a 16-bit stereo WAV if the name after `--out` ends in `.wav`, in any letter case, and otherwise it's raw. A WAV holds 1,073,741,814 pairs at most, which is 6 hours and 45 minutes at 44100 Hz, so a longer one is refused.
 
 ## Patterns
 The recording is cut into equal slices, numbered from 1. A *slot* is the time that one slice takes, which is a beat unless you set `--slices-per-beat`. A step takes one slot, unless it says otherwise.
@@ -49,13 +64,15 @@ Letters combine, as in `3rhx2`. A pattern has to fill a whole number of beats.
 |-|-|-|
 | `-b`, `--beats` | how many beats the recording has | required |
 | `-p`, `--pattern` | the steps | required |
-| `-o`, `--out` | the file for the mix | required |
+| `-o`, `--out` | the file for the mix, as WAV or raw by its name | required |
 | `-s`, `--sheet` | the file for the count sheet | it's printed |
+| `--from` | where in the file the loop starts | its start |
+| `--to` | where it ends | its end |
 | `-l`, `--loops` | how many times the pattern plays | 1 |
 | `-t`, `--tempo` | the mix's tempo, such as 92.5. Slices are moved, not stretched, so their pitch stays | the recording's |
 | `--slices-per-beat` | 1 to 4 | 1 |
 | `--reach` | how far a cut may move, either way | 5ms |
-| `--rate` | the recording's sample rate, which is also the mix's | 44100 |
+| `--rate` | the recording's sample rate, which is also the mix's. It's refused if a WAV's header says otherwise | a WAV's own, or else 44100 |
 
 It exits with 2 if it refuses the options, the pattern or the recording, and with 3 if it can't save.
 
@@ -65,7 +82,9 @@ Each cut moves to the quietest point within `--reach`, and that includes the ear
 Moving a cut doesn't move the drums. The sample that was on the slice's beat goes on the mix's beat, so a piece may begin a little early or late. Where pieces overlap they're added, and where they don't meet there's silence. So at its own tempo, `1 2 3 4` gives a four-beat recording back to the byte.
 
 ## What's proved
-These hold for every input that's accepted, of the calls that return. They begin with the options and the steps that were read, and end with the bytes that are handed over to be saved.
+These hold for every input that's accepted, of the calls that return. They begin with the file's bytes and the options and steps that were read, and end with the bytes that are handed over to be saved.
+- **What's chopped.** It's the file's sound from `--from` up to `--to`, pair for pair, and nothing else. A WAV's sound is the body of its first data chunk, in the format and at the rate that its header gives, so no header is heard. Left stays left, mono is on both sides, and 16-bit and 24-bit samples follow the rules above. The value that a float becomes is only tested. No damage to a WAV can crash or hang the search for its sound.
+- **A WAV mix's header.** It gives the recording's rate and the mix's exact length, and a raw mix gets none. That it's written first is only tested.
 - **Length.** The pattern fills a whole number of beats. The mix lasts as long as those beats, times `--loops`, take at `--tempo` or the recording's own, to the nearest sample.
 - **No drift.** Every position on the grid is within half a sample of its exact time, and two bars never differ in length by more than one sample.
 - **Quiet cuts.** Both cuts of every piece are at the quietest point in the allowed distance, by the measure and the rule for ties above, except that the recording's ends stay put. That distance is the least of `--reach`, a quarter of what a hit has time for, and a quarter of the shortest slice, rounded down to whole pairs. A piece always keeps at least half of its pairs. At the recording's own tempo, neighboring slices that are played with one hit share their cut.
@@ -76,8 +95,10 @@ These hold for every input that's accepted, of the calls that return. They begin
 src/heard.stet has the definition of the mix that the renderer is proved against.
 
 ## What's only tested
-- **Reading the options, the recording and the pattern's letters,** and that a run is refused only when it should be. Generated command lines are run on noise, and the saved mix is compared with a slow, separate model's.
-- **Which bytes are left and which are right.** The code and its claims read them with the same two functions, in src/audio.stet.
+- **Reading the options, the times and the pattern's letters,** and that a run is refused only when it should be. Generated command lines are run on noise, and the saved mix is compared with a slow, separate model's.
+- **Which files are refused.** There's a test for each kind of file and each kind of damage.
+- **Floats.** Every halfway point is tried, and floats of every size are compared with a model that uses only integers.
+- **That a take gives the same mix and sheet as its raw samples do.** Stretches of generated WAVs are run beside a model's conversion of them. The built program is also tried against Python's wave module, with every 24-bit sample and the longest WAV mix.
 - **The count sheet.** Generated patterns are played on a recording of clicks. Each row's sound is compared with what's in the mix at that row's sample, and its time, count and bar with the tempo.
 - **Saving.** The bytes that are handed over reach the file, each once. A kill, a power cut or a failing disk leaves the old mix or the new one, and Ctrl-C leaves no unfinished file beside it. With `--sheet`, the sheet is whole too, and is new only if the mix is. The sheet, saved or printed, doesn't go to the mix under another name.
 - **Long mixes.** Hour-long ones are run through the built program, and checked to the byte for drift and length.
@@ -85,4 +106,4 @@ src/heard.stet has the definition of the mix that the renderer is proved against
 It isn't proved that a run always finishes without a panic. Indexes and sums that aren't proved safe are checked as it runs.
 
 ## Speed
-An hour's mix (635 MB) takes 0.05 s to render and about 0.3 s to save, in under 15 MB of memory. The recording is held in memory, and the mix isn't. On x86-64 with AVX2, the shuffles in src/shuffle.stet do eight pairs at a time, about ten times as fast as a plain loop.
+An hour's mix (635 MB) takes 0.05 s to render and about 0.3 s to save, in under 15 MB of memory. The whole file that's read is held in memory, and the mix isn't. Unless it's 16-bit stereo, the converted stretch is held too. Five seconds from a 4 GB take need about a second. On x86-64 with AVX2, the shuffles in src/shuffle.stet do eight pairs at a time, about ten times as fast as a plain loop.
