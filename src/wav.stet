@@ -160,6 +160,7 @@ fn find_chunk(file: [u8], name: [u8]) -> Size? {
 
   var at = 12
   while at + 8 <= file.size {
+    // `at` is where a chunk begins, and no earlier one had this name.
     invariant at >= 12 and chunk_from(file, name, at) == chunk_from(file, name, 12)
 
     if file[at..at + 4] == name { return at }

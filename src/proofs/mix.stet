@@ -25,14 +25,11 @@ proof fn next_cue_follows(mix: Mix, slot: Int, cue: Cue) {
   prove cues[at] == cue
   cues_are_apart(cues, slots, at, cues.size)
   end = cue.slot + cue.step.slots()
-  prove (slot + cue.step.slots()).floor_mod(slots) == if end == slots { 0 } else { end }
   if at + 1 < cues.size { cues_are_apart(cues, slots, at + 1, cues.size) }
   prove cues[if at + 1 == cues.size { 0 } else { at + 1 }].slot
     == if end == slots { 0 } else { end }
   if cue.step.slots() == 2 {
-    prove every other in 0..cues.size { cues[other].slot != cue.slot + 1 } by {
-      if other < at { cues_are_apart(cues, slots, other, at) }
-    }
+    prove every other in 0..cues.size { cues[other].slot != cue.slot + 1 }
   }
 }
 
@@ -48,7 +45,6 @@ proof fn later_is_never_earlier(
 
   (first, second) =
     (grid.nearest_frame(early, early_per_slot), grid.nearest_frame(late, late_per_slot))
-  prove (2 * first - 1) * grid.slots * early_per_slot <= 2 * early * grid.frames
   scale = grid.slots * early_per_slot * late_per_slot
 
   // Half a frame before the first is no later than the early time, and half a frame after the
