@@ -50,11 +50,12 @@ chop("take", "-o", "mix.wav")
 mix = array.array("h", read_mix())
 assert mix[0::2] == mix[1::2] == array.array("h", (min((n + 128) // 256, 32_767) for n in levels))
 
-# Floats at every quarter step, to beyond both limits. They fall on the right as they rise on the left.
+# Floats at every quarter step, to beyond both limits. The right falls as the left rises.
 quarters = [n * side for n in range(-140_000, 140_000) for side in (1, -1)]
 write_take(2, 4, struct.pack(f"<{len(quarters)}f", *(n / (4 * 32_768) for n in quarters)))
 with open("take", "r+b") as file:
     file.seek(20)
     file.write(b"\3")  # The wave module only writes the tag for integers.
 chop("take", "-o", "mix.wav")
-assert list(array.array("h", read_mix())) == [max(-32_768, min((n + 2) // 4, 32_767)) for n in quarters]
+expected = [max(-32_768, min((n + 2) // 4, 32_767)) for n in quarters]
+assert list(array.array("h", read_mix())) == expected
