@@ -125,6 +125,20 @@ pub fn mix(
   out
 }
 
+// Returns a count-in that's `frames` long, whose beats last `beat.0 / beat.1` frames.
+pub fn clicks(beats: Int, beat: (Int, Int), frames: Int) -> List<Pair> {
+  var out = List<Pair>()
+  for next in 1..=beats {
+    end = if next == beats { frames } else { nearest(next * beat.0, beat.1) }
+    out += List.filled_by(end - out.size, at => {
+      level = i16(if at >= 400 { 0 } else if at % 40 < 20 { 16_000 } else { -16_000 })
+      (level, level)
+    })
+  }
+
+  out
+}
+
 // What a user asks for. An option that's none is left off the command line.
 pub data Request {
   beats: Int,
