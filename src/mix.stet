@@ -2,11 +2,13 @@
 //
 // The pattern is treated as if it had always been playing and never stopped, and the mix is a
 // window on that. So a clip that begins just before the first beat begins at the mix's end, and
-// the mix loops, give or take the frame that its length was rounded by.
+// the mix loops, give or take the frame that its length was rounded by. A count-in goes before
+// that window, and so nothing spills into it.
 part heard, proofs/mix
 
 import ./audio { frame_count, frame_size }
 import ./clip { Clip, Source }
+import ./count_in { CountIn }
 import ./grid { Count, Grid }
 import ./pattern { Step }
 import ./shuffle
@@ -20,6 +22,7 @@ pub type Mix {
   pub readonly cues: List<Cue>,
   pub readonly pattern_slots: Size,
   pub readonly loops: Count,
+  pub readonly count_in: CountIn = CountIn {},
   extent: Size,  // No clip sounds further than this from its step.
 }
   // The cues follow one another, with no gap or overlap, from the pattern's start to its end.
@@ -108,16 +111,29 @@ pub fn Mix.new(source: Source, steps: [Step], mix_grid: Grid, loops: Count) -> M
   Mix { source, grid: mix_grid, cues, pattern_slots: slot, loops, extent }
 }
 
-pub fn Mix.slots(self) -> Int { @pattern_slots * @loops }
+// Returns the same mix, with these clicks before it.
+pub fn Mix.after_count_in(take self, count_in: CountIn) -> Mix {
+  mix = Mix { ..self, count_in }
+  if not mix.grid.can_hold(mix.slots()) { fail Unplayable.too_long }
+  mix
+}
+
+pub fn Mix.slots(self) -> Int { @count_in.slots() + @pattern_slots * @loops }
 
 // The mix ends where the slot after its last would begin.
-pub spec fn Mix.length(self) -> Int { @grid.nearest_frame(@pattern_slots * @loops, 1) }
+pub spec fn Mix.length(self) -> Int {
+  @grid.nearest_frame(@count_in.beats * @count_in.slots_per_beat + @pattern_slots * @loops, 1)
+}
 
 pub fn Mix.frames(self) -> Size {
   claim result == @length()
 
   @grid.frame_at(@slots())
 }
+
+// The count-in gets the frames that the pattern leaves. If its length were rounded by itself, the
+// two roundings could add up to a mix that's a frame too long or too short.
+pub fn Mix.count_in_frames(self) -> Size { @frames() - @grid.frame_at(@pattern_slots * @loops) }
 
 // 256 KB, so that a chunk stays in the cache between being mixed and being written.
 const chunk_frames = 1 << 16
@@ -134,13 +150,19 @@ pub fn Mix.write<E>(self, add: fn([u8]) fails E) {
     }
   }
 
-  frames = @frames()
+  (frames, count_in_frames) = (@frames(), @count_in_frames())
   var chunk = List.filled(min(chunk_frames, frames) * frame_size, u8(0)), start: Size = 0
   while start < frames {
     invariant start <= frames and bytes_handed_over() == start * frame_size
 
-    size = min(chunk_frames, frames - start)
-    @render(start, edit chunk[..size * frame_size])
+    is_counting_in = start < count_in_frames
+    size = min(chunk_frames, (if is_counting_in { count_in_frames } else { frames }) - start)
+    if is_counting_in {
+      @count_in.render(@grid, start, edit chunk[..size * frame_size])
+    } else {
+      @render(start - count_in_frames, edit chunk[..size * frame_size])
+    }
+
     _ = hand_over(chunk[..size * frame_size], add)
     start += size
   }
@@ -154,7 +176,8 @@ fn hand_over<E>(bytes: [u8], add: fn([u8]) fails E) -> Size {
 
 spec fn bytes_handed_over() -> Int { hand_over.calls.sum(call => call.result else 0) }
 
-// Fills `out` with the mix from frame `start` on.
+// Fills `out` with the pattern from frame `start` on. This and the functions below count frames
+// from the end of the count-in.
 fn Mix.render(self, start: Size, edit out: [u8]) {
   claim every at in 0..frame_count(out) { audio.pair(out, at) == @heard(start + at) }
 
@@ -201,7 +224,7 @@ fn Mix.cue_at(self, slot: Int) -> (Int, Cue) {
   (slot - in_pattern + cue.slot, cue)
 }
 
-// Adds a cue's hits to `out`, which holds the mix from frame `start` on.
+// Adds a cue's hits to `out`, which holds the pattern from frame `start` on.
 fn Mix.play(self, cue: Cue, first_slot: Int, start: Size, edit out: [u8]) {
   claim every at in 0..frame_count(out) {
     audio.pair(out, at)

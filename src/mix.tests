@@ -9,10 +9,12 @@ fn mixed(
   reach: Size,
   mix_grid: Grid? = none,
   loops: Count = 1,
+  count_in: count_in.Beats = 0,
 ) -> List<Pair> {
   recording = to_bytes(pairs)
   source = Source { recording, grid: grid.of_recording(pairs.size, beats, 1), reach }
   mix = Mix.new(source, pattern.parse(text, beats, 1), mix_grid else source.grid, loops)
+    .after_count_in(CountIn { beats: count_in })
   var bytes = List<u8>()
   mix.write(chunk => bytes.extend(chunk))
   to_pairs(bytes)
@@ -65,10 +67,40 @@ test "sound before a late cut stays with the slice before, and what follows is s
   expect mix.find((0, 9000)) == 1500
 }
 
+test "a clip that begins before the first beat isn't heard in the count-in" {
+  expect mixed(ramp(4000), 4, "3 .", 10, count_in: 2)
+    == model.clicks(2, (1000, 1), 2000) + mixed(ramp(4000), 4, "3 .", 10)
+}
+
+test "the count-in takes up the rounding, so that the whole mix has its exact length" {
+  // A beat of 10.5 frames rounds up, and one of 10.4 down, but two of either are 21.
+  (beat, count_in_frames) = each(((21, 2), 10), ((52, 5), 11))
+  mix_grid = Grid { frames: beat.0, slots: beat.1 }
+  mix = mixed(ramp(40), 4, "2", 0, mix_grid, count_in: 1)
+  expect mix.size == 21
+  expect mix == model.clicks(1, beat, count_in_frames) + mixed(ramp(40), 4, "2", 0, mix_grid)
+}
+
+test "a count-in plays once, and can span chunks" {
+  // The second click begins 100 frames before the first chunk ends, or just as it does.
+  beat = chunk_frames - each(100, 0)
+  mix_grid = Grid { frames: beat, slots: 1 }
+  expect mixed(ramp(40), 4, "2r", 2, mix_grid, loops: 2, count_in: 2)
+    == model.clicks(2, (beat, 1), 2 * beat) + mixed(ramp(40), 4, "2r", 2, mix_grid, loops: 2)
+}
+
 test "a mix that can't be played is refused" {
   expect mixed(ramp(8), 2, "1s4", 0).size == 4
   expect mixed(ramp(8), 2, "1s5", 0) fails Unplayable.too_fast
   expect mixed(ramp(8), 2, "1 2", 0, Grid { frames: 1 << 56, slots: 1 }) fails Unplayable.too_long
+  expect mixed(
+    ramp(8),
+    2,
+    "1",
+    0,
+    Grid { frames: 1 << 56, slots: 1 },
+    count_in: 1,
+  ) fails Unplayable.too_long
 }
 
 test "any pattern matches the model, wherever the chunks are split" (seed: u64) {
