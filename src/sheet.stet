@@ -6,20 +6,28 @@ import ./pattern { Step }
 // Dancers count in eights, which is two bars.
 const beats_per_eight = 8
 
-// Passes the sheet to `add` a piece at a time. It has a row for every slot.
+// Passes the sheet to `add` a piece at a time. It has a row for every click, and for every slot of
+// the pattern.
 pub fn write<E>(mix: Mix, rate: Rate, slices_per_beat: SlicesPerBeat, add: fn([u8]) fails E) {
   beats = mix.slots() / slices_per_beat
   add("{beats.with_noun("beat", "beats")} at {tempo_text(mix, rate, slices_per_beat)} BPM\n")
   add("{time_text(mix.frames(), rate)} long, {mix.frames()} sample pairs at {rate} Hz\n")
 
+  if mix.count_in.beats > 0 { add(heading("Count-in")) }
+  for beat in 0..mix.count_in.beats {
+    count = beats_per_eight - mix.count_in.beats + beat + 1
+    frame = mix.count_in.click_frame(mix.grid, beat)
+    add(row("", "{count}", time_text(frame, rate), "{frame}", "click"))
+  }
+
+  pattern_start = mix.count_in_frames()
   var slot = 0
   for _ in 0..mix.loops {
     for cue in mix.cues {
       for held in 0..cue.step.slots() {
         (beat, part) = (slot / slices_per_beat, slot % slices_per_beat)
         if part == 0 and beat % beats_per_eight == 0 {
-          add("\nEight {beat / beats_per_eight + 1}\n")
-          add(row("bar", "count", "time", "sample", "sound"))
+          add(heading("Eight {beat / beats_per_eight + 1}"))
         }
 
         count = if part == 0 {
@@ -34,13 +42,17 @@ pub fn write<E>(mix: Mix, rate: Rate, slices_per_beat: SlicesPerBeat, add: fn([u
           ""
         }
 
-        frame = mix.grid.frame_at(slot)
+        frame = pattern_start + mix.grid.frame_at(slot)
         sound = if held == 0 { describe(cue.step) } else { "(hold)" }
         add(row(bar, count, time_text(frame, rate), "{frame}", sound))
         slot += 1
       }
     }
   }
+}
+
+fn heading(title: Str) -> Text {
+  "\n{title}\n" + row("bar", "count", "time", "sample", "sound")
 }
 
 fn row(bar: Str, count: Str, time: Str, sample: Str, sound: Str) -> Text {

@@ -1,14 +1,21 @@
 import ./clip { Source }
+import ./count_in { Beats, CountIn }
 import ./helpers { ramp, to_bytes }
 
 // The recording has two beats, at 90 BPM.
-fn sheet_for(text: Str, slices_per_beat: SlicesPerBeat, loops: grid.Count = 1) -> Text {
+fn sheet_for(
+  text: Str,
+  slices_per_beat: SlicesPerBeat,
+  loops: grid.Count = 1,
+  clicks: Beats = 0,
+) -> Text {
   recording = to_bytes(ramp(400))
   source = Source { recording, grid: grid.of_recording(400, 2, slices_per_beat), reach: 5 }
   steps = pattern.parse(text, source.grid.slots, slices_per_beat)
+  count_in = CountIn { beats: clicks, slots_per_beat: slices_per_beat }
   var bytes = List<u8>()
   write(
-    Mix.new(source, steps, source.grid, loops),
+    Mix.new(source, steps, source.grid, loops).after_count_in(count_in),
     300,
     slices_per_beat,
     piece => bytes.extend(piece),
@@ -35,6 +42,27 @@ test "the sheet counts in eights, and names every step" {
     Eight 2
       bar  count       time     sample  sound
         3      1   0:05.333       1600  slice 2
+
+    """
+}
+
+test "a count-in has a row for each beat, ends on 8, and moves the times but not the counts" {
+  expect sheet_for("1 2r", 2, loops: 2, clicks: 3) == """
+    5 beats at 90 BPM
+    0:03.333 long, 1000 sample pairs at 300 Hz
+
+    Count-in
+      bar  count       time     sample  sound
+               6   0:00.000          0  click
+               7   0:00.667        200  click
+               8   0:01.333        400  click
+
+    Eight 1
+      bar  count       time     sample  sound
+        1      1   0:02.000        600  slice 1
+               &   0:02.333        700  slice 2, reversed
+               2   0:02.667        800  slice 1
+               &   0:03.000        900  slice 2, reversed
 
     """
 }
