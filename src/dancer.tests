@@ -28,6 +28,7 @@ fn onsets(channel: [i16]) -> List<Int> {
 
 // Says what one step's part of the mix sounds like, in the sheet's words, with a line for each row.
 fn hear(step: [Pair]) -> List<Text> {
+  if step == model.clicks(1, (step.size, 1), step.size) { return ["click"] }
   if step.all(pair => pair == (0, 0)) { return ["rest"] }
   is_reversed = step[0] == (0, 0)
   forward = if is_reversed { step.reversed() } else { copy step }
@@ -66,11 +67,11 @@ pub fn millis(time: Str) -> Int {
   number(minutes) * 60_000 + number((seconds else "").replace(".", ""))
 }
 
-// Reads every line below the sheet's first two.
+// Reads every line below the sheet's first two. The count-in is eight 0.
 pub fn rows(sheet: Str) -> List<Row> {
   var found = List<Row>(), eight = 0
   for line in sheet.lines()[2..] {
-    if line.is_blank() or line.starts_with("  bar") { continue }
+    if line.is_blank() or line.starts_with("  bar") or line == "Count-in" { continue }
     if line.strip_prefix("Eight ") is some(rest) {
       eight = number(rest)
       continue

@@ -6,6 +6,7 @@ import system
 import tasks
 import ./audio { frame_count }
 import ./clip { Source }
+import ./count_in { CountIn }
 import ./decode { Recording }
 import ./grid { Count, Rate, SlicesPerBeat, Tempo }
 import ./mix { Mix }
@@ -36,6 +37,7 @@ data Options {
   from: Position?,  // where the loop starts in the recording, as 62.5 or 1:02.5
   to: Position?,  // where it ends, also counted from the recording's start
   loops: Count = 1,  // how many times to play the pattern
+  count_in: count_in.Beats = 0,  // how many beats of clicks to start with
   tempo: Tempo?,  // the mix's beats a minute, if not the recording's
   slices_per_beat: SlicesPerBeat = 1,  // how finely to slice the recording
   reach: Reach = 5ms,  // how far a cut may move to find a quiet point
@@ -125,7 +127,10 @@ fn plan(recording: Recording, options: Options) -> Mix {
   }
 
   source = Source { recording: recording.samples, grid: own_grid, reach }
-  Mix.new(source, steps, mix_grid, options.loops) catch e { fail Failure.refused(e.text()) }
+  clicks = CountIn { beats: options.count_in, slots_per_beat: options.slices_per_beat }
+  Mix.new(source, steps, mix_grid, options.loops).after_count_in(clicks) catch e {
+    fail Failure.refused(e.text())
+  }
 }
 
 // Returns what goes before the mix in a file of this name.

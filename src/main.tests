@@ -171,6 +171,48 @@ test "any stretch of any WAV gives the mix and sheet that its raw samples do" (s
   })
 }
 
+test "any count-in is followed by the mix that there'd be without it, and has no drums" (seed: u64)
+    with scenarios {
+  var rng = random.new(seed)
+  request = Request { ..model.any_request(edit rng), count_in: none }
+  (frames, clicks) = (100 + rng.below(500), rng.below(9))
+  with_tool(() => {
+    write_file("noise", to_bytes(noise(frames, seed)))
+    write_file("silence", List.filled(frames * 4, u8(0)))
+    plain = run_command("noise {request.options()} -o plain")
+    counted = run_command("noise {request.options()} --count-in {clicks} -o mix")
+    expect counted.exit_code == plain.exit_code
+    if clicks == 0 { expect counted == plain }
+    drums = read_file_bytes("plain") else return
+
+    expect run_command("silence {request.options()} --count-in {clicks} -o quiet") == counted
+    quiet = read_file_bytes("quiet") else []
+    expect read_file_bytes("mix") == concat([quiet[..quiet.size - drums.size], drums])
+  })
+}
+
+test "a count-in isn't part of the pattern's first bar" with scenarios {
+  with_tool(() => {
+    expect run_command("drums -b 2 -p '1x4 | 2' --count-in 3 -o new").exit_code == 0
+    expect_refusal(
+      "drums -b 2 -p '1 | 2' --count-in 3 -o mix",
+      2,
+      "the pattern's bar line 1 comes after 1 slot, but a bar has 4",
+    )
+  })
+}
+
+test "a click that's left no pair by the next beat is still on the sheet" with scenarios {
+  with_tool(() => {
+    // A beat is half a pair, so the first and third clicks have one each.
+    result = run_command("drums -b 2 -p 1h -t 120 --rate 1 --count-in 4 -o mix")
+    expect dancer.rows(result.stdout).map(row => row.sample) == [0, 1, 1, 2, 2, 3]
+
+    // The drums' one pair is played twice, and spills onto itself.
+    expect read_file_bytes("mix") == to_bytes([(16_000, 16_000), (16_000, 16_000), (2, -2)])
+  })
+}
+
 const syllables: List<List<Text>> = [[], ["&"], ["&", "a"], ["e", "&", "a"]]
 
 test "any count sheet says what its mix plays, and when" (seed: u64) with scenarios {
@@ -180,10 +222,12 @@ test "any count sheet says what its mix plays, and when" (seed: u64) with scenar
   // A slot lasts 160 frames or more, so that `dancer` can tell its hits apart.
   recording = dancer.clicks(beats * per_beat * 160 + rng.below(500), beats * per_beat)
   fastest = 60_000 * rate / (160 * per_beat)
+  clicks = if rng.below(3) == 0 { 0 } else { 1 + rng.below(8) }
   request = Request {
     beats,
     words: model.any_words(edit rng, beats, per_beat),
     loops: 1 + rng.below(5),
+    count_in: clicks,
     slices_per_beat: per_beat,
     tempo_thousandths: if rng.below(3) == 0 { none } else { fastest - rng.below(fastest / 2) },
     rate,
@@ -200,10 +244,17 @@ test "any count sheet says what its mix plays, and when" (seed: u64) with scenar
     expect rows.map(row => row.sound) == dancer.sounds_heard(rows, mix)
 
     slot = request.slot(recording.size)
-    for at, row in rows {
+    expect rows.all(row => row.millis == nearest(row.sample * 1000, rate))
+    for beat, row in rows[..clicks] {
+      expect row.sample == nearest(beat * per_beat * slot.0, slot.1)
+      expect (row.eight, row.bar, row.count, row.sound) == (0, "", "{9 - clicks + beat}", "click")
+    }
+
+    steps = rows[clicks..]
+    expect (steps[0].sample * slot.1 - clicks * per_beat * slot.0).abs() < slot.1
+    for at, row in steps {
       (beat, part) = (at / per_beat, at % per_beat)
-      expect row.sample == nearest(at * slot.0, slot.1)
-      expect row.millis == nearest(row.sample * 1000, rate)
+      expect row.sample == steps[0].sample + nearest(at * slot.0, slot.1)
       expect row.eight == beat / 8 + 1
       expect row.bar == if part == 0 and beat % 4 == 0 { "{beat / 4 + 1}" } else { "" }
       expect row.count
@@ -212,7 +263,7 @@ test "any count sheet says what its mix plays, and when" (seed: u64) with scenar
 
     [mix_beats, _, "at", tempo, "BPM", time, "long,", size, "sample", "pairs", "at", hertz, ..] =
       sheet.words().list() else panic("the sheet begins with its two lines of totals")
-    expect mix_beats == "{rows.size / per_beat}" and rows.size % per_beat == 0
+    expect mix_beats == "{clicks + steps.size / per_beat}" and steps.size % per_beat == 0
     expect tempo.to_float() == F64(nearest(60_000 * rate * slot.1, slot.0 * per_beat)) / 1000.0
     expect dancer.millis(time) == nearest(mix.size * 1000, rate)
     expect size == "{mix.size}" and hertz == "{rate}"
@@ -391,6 +442,11 @@ test "a mix that's too long for a WAV is refused before anything is written" wit
       2,
       "the mix has 1073741815 sample pairs, and a WAV file holds 1073741814 at most",
     )
+    expect_refusal(
+      "drums -b 1 -p 1 -t 60 -l 32757 --count-in 8 --rate 32771 -o old.wav -s sheet",
+      2,
+      "the mix has 1073741815 sample pairs, and a WAV file holds 1073741814 at most",
+    )
     expect read_file("old.wav") == "old mix"
 
     // One pair fewer is only stopped by the disk, and so is a raw mix.
@@ -414,6 +470,15 @@ test "a number that's out of range is refused" with scenarios {
     ] {
       expect run_command("drums -b 2 -p 1 -o mix {option}").exit_code == 2
     }
+  })
+}
+
+test "a count-in that isn't from 0 to 8 is refused" with scenarios {
+  beats = each("9", "-1", "1.5", "four", "''", "99999999999999999999")
+  with_tool(() => {
+    result = run_command("drums -b 2 -p 1 -o mix --count-in {beats}")
+    expect result.exit_code == 2 and result.stdout == "" and result.stderr.contains("--count-in")
+    expect read_file("mix") == "old mix"
   })
 }
 

@@ -144,6 +144,7 @@ pub data Request {
   beats: Int,
   words: List<Word>,
   loops: Int?,
+  count_in: Int?,
   slices_per_beat: Int?,
   tempo_thousandths: Int?,
   rate: Int?,
@@ -175,6 +176,7 @@ pub fn any_request(edit rng: random.Rng) -> Request {
     beats,
     words: any_words(edit rng, beats, slices_per_beat else 1),
     loops: maybe(edit rng, 1, 3),
+    count_in: maybe(edit rng, 0, 8),
     slices_per_beat,
     tempo_thousandths: maybe(edit rng, slowest, min(10 * slowest, 1_000_000)),
     rate,
@@ -185,6 +187,7 @@ pub fn any_request(edit rng: random.Rng) -> Request {
 pub fn Request.options(self) -> Text {
   var text = "--beats {@beats} --pattern '{@words.map(word => word.text()).join(" ")}'"
   if @loops is some(loops) { text += " --loops {loops}" }
+  if @count_in is some(beats) { text += " --count-in {beats}" }
   if @slices_per_beat is some(slices) { text += " --slices-per-beat {slices}" }
   if @tempo_thousandths is some(n) { text += " --tempo {n / 1000}.{(n % 1000).zero_pad(3)}" }
   if @rate is some(rate) { text += " --rate {rate}" }
@@ -205,5 +208,11 @@ pub fn Request.mix_of(self, recording: [Pair]) -> List<Pair>? {
   if recording.size < slices { return none }
   if @words.any(word => word.slots() * slot.0 < word.hits() * slot.1) { return none }
   reach = (@reach_micros else 5000) * (@rate else 44_100) / 1_000_000
-  mix(recording, slices, @words, reach, slot, @loops else 1)
+  drums = mix(recording, slices, @words, reach, slot, @loops else 1)
+
+  // The clicks' beats count toward the mix's length, which is rounded once.
+  beat = (slot.0 * (@slices_per_beat else 1), slot.1)
+  slots = @words.sum(word => word.slots() * word.repeats) * (@loops else 1)
+  frames = nearest((@count_in else 0) * beat.0 + slots * slot.0, slot.1)
+  clicks(@count_in else 0, beat, frames - drums.size) + drums
 }
