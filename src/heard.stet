@@ -5,7 +5,17 @@ part of mix
 // Further from the mix, either way, than any slot that the code can count.
 spec fn forever() -> Int { 1 << 64 }
 
-// The mix's frame `at`: every hit of the pattern, played round and round, added up in order.
+// The mix's frame `at`: the count-in's clicks, and then the pattern from its first frame on.
+spec fn Mix.played(self, at: Int) -> (Int, Int) {
+  if at < @pattern_start() { @count_in.heard(@grid, at) } else { @heard(at - @pattern_start()) }
+}
+
+// The pattern keeps its own length, and ends where the mix does.
+pub spec fn Mix.pattern_start(self) -> Int {
+  @length() - @grid.nearest_frame(@pattern_slots * @loops, 1)
+}
+
+// The pattern's frame `at`: every one of its hits, played round and round, added up in order.
 spec fn Mix.heard(self, at: Int) -> (Int, Int) { @heard_before(at, forever()) }
 
 // The same, of just the steps that begin before this slot.

@@ -80,16 +80,20 @@ spec fn is_length_of(frames: Int, beats: Int, recording: Recording, options: Opt
 fn plan(recording: Recording, options: Options) -> Mix {
   spec slices = options.beats * options.slices_per_beat
 
-  // The mix plays the pattern --loops times, and is as long as those beats take.
+  // The mix plays the count-in once and the pattern --loops times, and is as long as all those
+  // beats take.
   claim if succeeds
       and pattern.parse(options.pattern, slices, options.slices_per_beat) returns steps {
     beats = pattern.slots_filled(steps) / options.slices_per_beat * options.loops
     result.cues.map(cue => cue.step) == mix.written_out(steps)
       and result.pattern_slots * result.loops == beats * options.slices_per_beat
-      and is_length_of(result.length(), beats, recording, options)
+      and result.count_in
+        == CountIn { beats: options.count_in, slots_per_beat: options.slices_per_beat }
+      and is_length_of(result.length(), options.count_in + beats, recording, options)
+      and is_length_of(result.length() - result.pattern_start(), beats, recording, options)
   }
 
-  // No beat drifts, however late in the mix it is.
+  // No beat drifts, however late in the count-in or the pattern it is.
   claim if succeeds {
     every beat: u32 {
       is_length_of(

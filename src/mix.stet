@@ -133,7 +133,15 @@ pub fn Mix.frames(self) -> Size {
 
 // The count-in gets the frames that the pattern leaves. If its length were rounded by itself, the
 // two roundings could add up to a mix that's a frame too long or too short.
-pub fn Mix.count_in_frames(self) -> Size { @frames() - @grid.frame_at(@pattern_slots * @loops) }
+pub fn Mix.count_in_frames(self) -> Size {
+  claim result == @pattern_start()
+
+  // It's less than a frame from its exact length, and so without clicks it's nothing.
+  claim (result * @grid.slots - @count_in.beats * @count_in.slots_per_beat * @grid.frames).abs()
+    < @grid.slots
+
+  @frames() - @grid.frame_at(@pattern_slots * @loops)
+}
 
 // 256 KB, so that a chunk stays in the cache between being mixed and being written.
 const chunk_frames = 1 << 16
@@ -146,7 +154,7 @@ pub fn Mix.write<E>(self, add: fn([u8]) fails E) {
   // Each chunk holds the mix's next frames, so it doesn't matter where one ends.
   claim before hand_over(bytes, _) {
     every at in 0..frame_count(bytes) {
-      audio.pair(bytes, at) == @heard(bytes_handed_over() / frame_size + at)
+      audio.pair(bytes, at) == @played(bytes_handed_over() / frame_size + at)
     }
   }
 
