@@ -113,7 +113,19 @@ pub fn Mix.new(source: Source, steps: [Step], mix_grid: Grid, loops: Count) -> M
 
 // Returns the same mix, with these clicks before it.
 pub fn Mix.after_count_in(take self, count_in: CountIn) -> Mix {
+  // Nothing that's heard after the count-in changes, and nothing is added or lost at the end.
+  spec plain = Mix { ..old self, count_in: CountIn {} }
+  claim if succeeds {
+    result.length() - result.pattern_start() == plain.length() and every at in 0..plain.length() {
+      result.played(result.pattern_start() + at) == plain.played(at)
+    }
+  }
+
   mix = Mix { ..self, count_in }
+  prove every at in 0..plain.length() { mix.heard(at) == plain.heard(at) } by {
+    steps_ignore_the_count_in(mix, plain, at, forever())
+  }
+
   if not mix.grid.can_hold(mix.slots()) { fail Unplayable.too_long }
   mix
 }
@@ -158,6 +170,15 @@ pub fn Mix.write<E>(self, add: fn([u8]) fails E) {
     }
   }
 
+  // No drum is heard during the count-in, however early the pattern's first cut is.
+  claim before hand_over(bytes, _) {
+    every at in 0..frame_count(bytes) {
+      if bytes_handed_over() / frame_size + at < @pattern_start() {
+        audio.pair(bytes, at) is (0, 0) | (16_000, 16_000) | (-16_000, -16_000)
+      }
+    }
+  }
+
   (frames, count_in_frames) = (@frames(), @count_in_frames())
   var chunk = List.filled(min(chunk_frames, frames) * frame_size, u8(0)), start: Size = 0
   while start < frames {
@@ -172,6 +193,7 @@ pub fn Mix.write<E>(self, add: fn([u8]) fails E) {
     }
 
     _ = hand_over(chunk[..size * frame_size], add)
+    prove bytes_handed_over() == (start + size) * frame_size
     start += size
   }
 }
