@@ -113,6 +113,8 @@ pub fn Mix.new(source: Source, steps: [Step], mix_grid: Grid, loops: Count) -> M
 
 // Returns the same mix, with these clicks before it.
 pub fn Mix.after_count_in(take self, count_in: CountIn) -> Mix {
+  claim if succeeds { identical(result, Mix { ..old self, count_in }) }
+
   // Nothing that's heard after the count-in changes, and nothing is added or lost at the end.
   spec plain = Mix { ..old self, count_in: CountIn {} }
   claim if succeeds {
