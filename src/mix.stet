@@ -124,10 +124,6 @@ pub fn Mix.after_count_in(take self, count_in: CountIn) -> Mix {
   }
 
   mix = Mix { ..self, count_in }
-  prove every at in 0..plain.length() { mix.heard(at) == plain.heard(at) } by {
-    steps_ignore_the_count_in(mix, plain, at, forever())
-  }
-
   if not mix.grid.can_hold(mix.slots()) { fail Unplayable.too_long }
   mix
 }

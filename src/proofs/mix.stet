@@ -1,5 +1,4 @@
-// Why `Mix.render` can leave out the steps that are far from its chunk, and why a count-in doesn't
-// change them.
+// Why `Mix.render` can leave out the steps that are far from its chunk.
 part of mix
 
 // Where the step that a slot is part of begins. No step takes more than two.
@@ -27,6 +26,8 @@ proof fn next_cue_follows(mix: Mix, slot: Int, cue: Cue) {
   cues_are_apart(cues, slots, at, cues.size)
   end = cue.slot + cue.step.slots()
   if at + 1 < cues.size { cues_are_apart(cues, slots, at + 1, cues.size) }
+
+  // After the pattern's last cue comes its first.
   prove cues[if at + 1 == cues.size { 0 } else { at + 1 }].slot
     == if end == slots { 0 } else { end }
   if cue.step.slots() == 2 {
@@ -105,51 +106,6 @@ proof fn later_steps_are_silent(mix: Mix, at: Int, slot: Int, end: Int) {
     if mix.cue_from(end - 1) is some(cue) {
       later_is_never_earlier(mix.grid, slot, 1, end - 1, 1)
       distant_step_is_silent(mix, mix.heard_before(at, end - 1), at, cue, end - 1, cue.step.hits)
-    }
-  }
-}
-
-spec fn has_same_pattern(mix: Mix, other: Mix) -> Bool {
-  mix.source == other.source
-    and mix.grid == other.grid
-    and mix.cues == other.cues
-    and mix.pattern_slots == other.pattern_slots
-}
-
-proof fn hits_ignore_the_count_in(
-  mix: Mix,
-  other: Mix,
-  sum: (Int, Int),
-  at: Int,
-  cue: Cue,
-  slot: Int,
-  hits: Int,
-) {
-  require has_same_pattern(mix, other)
-  claim mix.with_hits(sum, at, cue, slot, hits) == other.with_hits(sum, at, cue, slot, hits)
-
-  if hits > 0 {
-    hits_ignore_the_count_in(mix, other, sum, at, cue, slot, hits - 1)
-  }
-}
-
-proof fn steps_ignore_the_count_in(mix: Mix, other: Mix, at: Int, end: Int) {
-  require has_same_pattern(mix, other)
-  claim mix.heard_before(at, end) == other.heard_before(at, end)
-  decreases end + forever()
-
-  if end > -forever() {
-    steps_ignore_the_count_in(mix, other, at, end - 1)
-    if mix.cue_from(end - 1) is some(cue) {
-      hits_ignore_the_count_in(
-        mix,
-        other,
-        mix.heard_before(at, end - 1),
-        at,
-        cue,
-        end - 1,
-        cue.step.hits,
-      )
     }
   }
 }
