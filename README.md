@@ -32,6 +32,27 @@ This takes a bar from a minute into a WAV take:
 
     tmp/chop take.wav --from 1:02.5 --to 1:05 --beats 4 --pattern "1 2r 3s4 4" --out tmp/mix.wav
 
+## Count-in
+`--count-in 4` starts the mix with a "5, 6, 7, 8": four beats of clicks at the mix's tempo, which play once, however many `--loops` there are. Straight after them comes the mix that you'd get without them, pair for pair.
+
+Each beat has one click, whatever `--slices-per-beat` is. A click is 400 pairs, the same on both sides and at any rate: 20 at 16000, then 20 at -16000, and so on. It's cut short if the next beat comes first, and otherwise the rest of its beat is silent.
+
+The sheet's totals, times and samples include the clicks, which get a block of their own. Eight 1, bar 1 and the pattern's `|` checks start with the pattern's first step. With `--count-in 2`, the first sheet above begins:
+
+    10 beats at 96 BPM
+    0:06.250 long, 275625 sample pairs at 44100 Hz
+
+    Count-in
+      bar  count       time     sample  sound
+               7   0:00.000          0  click
+               8   0:00.625      27563  click
+
+    Eight 1
+      bar  count       time     sample  sound
+        1      1   0:01.250      55125  slice 1
+
+A beat is seldom a whole number of pairs. The whole mix's length is rounded once, and the count-in's last beat takes up the difference. So the pattern may start a pair earlier or later if you change its length or `--loops`.
+
 ## Files
 **The recording** is known by its first bytes, whatever its name, and may come through a pipe.
 - A WAV may have one or two channels of 16-bit or 24-bit integers or 32-bit floats, under a plain or an extensible header, which gives the rate. Mono plays on both sides. A 24-bit sample is divided by 256, and a float is multiplied by 32768. Both round to the nearest, a half upward, and clip to 16 bits. A float that isn't a number becomes 0.
@@ -41,7 +62,7 @@ This takes a bar from a minute into a WAV take:
 
 **The loop** runs from the pair at `--from`, and stops before the one at `--to`. A time is seconds, or minutes and two-digit seconds, with up to six decimals: `62.5` or `1:02.5`. Both count from the start of the file's sound, and go to the nearest pair, a half to the later one. That stretch is treated just as a recording trimmed there would be, and it's what the sections below mean by the recording.
 
-**The mix** is a 16-bit stereo WAV if the name after `--out` ends in `.wav`, in any letter case, and otherwise it's raw. A WAV holds 1,073,741,814 pairs at most, which is 6 hours and 45 minutes at 44100 Hz, so a longer one is refused.
+**The mix** is a 16-bit stereo WAV if the name after `--out` ends in `.wav`, in any letter case, and otherwise it's raw. A WAV holds 1,073,741,814 pairs at most, which is 6 hours and 45 minutes at 44100 Hz, so a longer one is refused. That includes its count-in.
 
 ## Patterns
 The recording is cut into equal slices, numbered from 1. A *slot* is the time that one slice takes, which is a beat unless you set `--slices-per-beat`. A step takes one slot, unless it says otherwise.
@@ -69,12 +90,17 @@ Letters combine, as in `3rhx2`. A pattern has to fill a whole number of beats.
 | `--from` | where in the file the loop starts | its start |
 | `--to` | where it ends | its end |
 | `-l`, `--loops` | how many times the pattern plays | 1 |
+| `--count-in` | how many beats of clicks come first, 0 to 8 | 0 |
 | `-t`, `--tempo` | the mix's tempo, such as 92.5. Slices are moved, not stretched, so their pitch stays | the recording's |
 | `--slices-per-beat` | 1 to 4 | 1 |
 | `--reach` | how far a cut may move, either way | 5ms |
 | `--rate` | the recording's sample rate, which is also the mix's. It's refused if a WAV's header says otherwise | a WAV's own, or else 44100 |
 
 It exits with 2 if it refuses the options, the pattern or the recording, and with 3 if it can't save.
+
+## Limits
+- If `--out` and `--sheet` only turn out to be one file once the mix is saved, as with a link to a new file, it exits with 2 and the new mix stays. No other refusal changes a file.
+- Nothing is left off the end of a WAV whose data size is 0xFFFFFFFF. Tags or a pad byte after its sound are played, or refused if they end partway through a block.
 
 ## Cuts
 Each cut moves to the quietest point within `--reach`, and that includes the early end of a stutter. It never moves by more than a quarter of the piece that it's cutting. Loudness is the sum of both channels' sample sizes over 32 pairs on each side, weighted from 32 beside the cut down to 1, with silence beyond the recording's ends. A tie goes to the nearer point, and then to the earlier.
@@ -85,23 +111,25 @@ Moving a cut doesn't move the drums. The sample that was on the slice's beat goe
 These hold for every input that's accepted, of the calls that return. They begin with the file's bytes and the options and steps that were read, and end with the bytes that are handed over to be saved.
 - **What's chopped.** It's the file's sound from `--from` up to `--to`, pair for pair, and nothing else. A WAV's sound is the body of its first data chunk, in the format and at the rate that its header gives, so no header is heard. Left stays left, mono is on both sides, and 16-bit and 24-bit samples follow the rules above. The value that a float becomes is only tested. No damage to a WAV can crash or hang the search for its sound.
 - **A WAV mix's header.** It gives the recording's rate and the mix's exact length, and a raw mix gets none. That it's written first is only tested.
-- **Length.** The pattern fills a whole number of beats. The mix lasts as long as those beats, times `--loops`, take at `--tempo` or the recording's own, to the nearest sample.
-- **No drift.** Every position on the grid is within half a sample of its exact time, and two bars never differ in length by more than one sample.
+- **Length.** The pattern fills a whole number of beats. The mix lasts as long as those beats, times `--loops`, and the count-in's take at `--tempo` or the recording's own, to the nearest sample.
+- **No drift.** Every click is within half a sample of its exact time. So is every position in the pattern, counted from the pattern's start, and two of its bars never differ in length by more than one sample. That start is less than one sample from its exact time, and without a count-in it's the mix's first sample.
+- **The count-in.** Each of its pairs is the click or the silence that's described above, so no drum is heard during it. What follows is the mix that the same pattern and cuts give without a count-in, pair for pair and to the same length.
 - **Quiet cuts.** Both cuts of every piece are at the quietest point in the allowed distance, by the measure and the rule for ties above, except that the recording's ends stay put. That distance is the least of `--reach`, a quarter of what a hit has time for, and a quarter of the shortest slice, rounded down to whole pairs. A piece always keeps at least half of its pairs. At the recording's own tempo, neighboring slices that are played with one hit share their cut.
 - **On the beat.** The steps come in the pattern's order, and their hits divide them evenly. Every pair of a piece is played in time with its slice's beat, wherever the cuts went. That beat falls at the very start of its hit, or in reverse at the very end. It isn't heard there if a late cut left it out.
-- **Left and right, and nothing else.** Each pair of the mix is the sum of what the hits play at that moment, left to left and right to right, clipped as each is added. Where none plays there's silence. That covers all six SIMD shuffles. At the mix's ends, you hear what you would if the pattern played on before and after it.
+- **Left and right, and nothing else.** After the count-in, each pair of the mix is the sum of what the hits play at that moment, left to left and right to right, clipped as each is added. Where none plays there's silence. That covers all six SIMD shuffles. At both ends of that part, you hear what you would if the pattern played on before and after it.
 - **The recording.** Neither the mix nor the sheet is saved or printed anywhere until the system has said that it isn't the recording. Another program could still move files between that question and the save, and the system can't tell which file a piped recording came from.
 
-src/heard.stet has the definition of the mix that the renderer is proved against.
+src/heard.stet has the definition of the mix that the renderer is proved against, and src/count_in.stet has that of the clicks.
 
 ## What's only tested
 - **Reading the options, the times and the pattern's letters,** and that a run is refused only when it should be. Generated command lines are run on noise, and the saved mix is compared with a slow, separate model's.
+- **That two runs differ only by their count-in.** Generated command lines are run with and without `--count-in`, and their mixes are compared.
 - **Which files are refused.** There's a test for each kind of file and each kind of damage.
 - **Floats.** Every halfway point is tried, and floats of every size are compared with a model that uses only integers.
 - **That a take gives the same mix and sheet as its raw samples do.** Stretches of generated WAVs are run beside a model's conversion of them. The built program is also tried against Python's wave module, with every 24-bit sample and the longest WAV mix.
-- **The count sheet.** Generated patterns are played on a recording of clicks. Each row's sound is compared with what's in the mix at that row's sample, and its time, count and bar with the tempo.
+- **The count sheet.** Generated patterns are played on a recording of clicks, with and without a count-in. Each row's sound is compared with what's in the mix at that row's sample, and its time, count and bar with the tempo.
 - **Saving.** The bytes that are handed over reach the file, each once. A kill, a power cut or a failing disk leaves the old mix or the new one, and Ctrl-C leaves no unfinished file beside it. With `--sheet`, the sheet is whole too, and is new only if the mix is. The sheet, saved or printed, doesn't go to the mix under another name.
-- **Long mixes.** Hour-long ones are run through the built program, and checked to the byte for drift and length.
+- **Long mixes.** Hour-long ones are run through the built program, and checked to the byte for drift and length. The longest count-in that `--tempo` allows is run too, and its sheet is checked.
 
 It isn't proved that a run always finishes without a panic. Indexes and sums that aren't proved safe are checked as it runs.
 
