@@ -108,21 +108,24 @@ Each cut moves to the quietest point within `--reach`, and that includes the ear
 Moving a cut doesn't move the drums. The sample that was on the slice's beat goes on the mix's beat, so a piece may begin a little early or late. Where pieces overlap they're added, and where they don't meet there's silence. So at its own tempo, `1 2 3 4` gives a four-beat recording back to the byte.
 
 ## What's proved
-These hold for every input that's accepted, of the calls that return. They begin with the file's bytes and the options and steps that were read, and end with the bytes that are handed over to be saved.
-- **What's chopped.** It's the file's sound from `--from` up to `--to`, pair for pair, and nothing else. A WAV's sound is the body of its first data chunk, in the format and at the rate that its header gives, so no header is heard. Left stays left, mono is on both sides, and 16-bit and 24-bit samples follow the rules above. The value that a float becomes is only tested. No damage to a WAV can crash or hang the search for its sound.
+These hold for every run that isn't refused and doesn't crash. The proofs begin with the file's bytes, and with the options and the pattern's steps once they've been read. They end with the bytes that are handed over to be saved. So reading the command line, saving and the count sheet are only tested.
+
+A *pair* is a left sample and its right one. A *hit* is one playing of a slice, so `3s4` has four, and its *piece* is the part of the recording that it plays.
+- **What's chopped.** It's the file's sound from `--from` up to `--to`, pair for pair. A WAV's sound is the body of its first data chunk, in the format and at the rate that its header gives, so that header isn't heard. A file that's taken as raw is all sound, even if it has a header of some other kind. Left stays left, mono is on both sides, and 16-bit and 24-bit samples follow the rules above. The value that a float becomes is only tested.
+- **Damaged WAVs.** No damage can crash or hang the search for a WAV's sound, even in a file that's then refused.
 - **A WAV mix's header.** It gives the recording's rate and the mix's exact length, and a raw mix gets none. That it's written first is only tested.
-- **Length.** The pattern fills a whole number of beats. The mix lasts as long as those beats, times `--loops`, and the count-in's take at `--tempo` or the recording's own, to the nearest sample.
-- **No drift.** Every click is within half a sample of its exact time. So is every position in the pattern, counted from the pattern's start, and two of its bars never differ in length by more than one sample. That start is less than one sample from its exact time, and without a count-in it's the mix's first sample.
-- **The count-in.** Each of its pairs is the click or the silence that's described above, so no drum is heard during it. What follows is the mix that the same pattern and cuts give without a count-in, pair for pair and to the same length.
-- **Quiet cuts.** Both cuts of every piece are at the quietest point in the allowed distance, by the measure and the rule for ties above, except that the recording's ends stay put. That distance is the least of `--reach`, a quarter of what a hit has time for, and a quarter of the shortest slice, rounded down to whole pairs. A piece always keeps at least half of its pairs. At the recording's own tempo, neighboring slices that are played with one hit share their cut.
-- **On the beat.** The steps come in the pattern's order, and their hits divide them evenly. Every pair of a piece is played in time with its slice's beat, wherever the cuts went. That beat falls at the very start of its hit, or in reverse at the very end. It isn't heard there if a late cut left it out.
-- **Left and right, and nothing else.** After the count-in, each pair of the mix is the sum of what the hits play at that moment, left to left and right to right, clipped as each is added. Where none plays there's silence. That covers all six SIMD shuffles. At both ends of that part, you hear what you would if the pattern played on before and after it.
-- **The recording.** Neither the mix nor the sheet is saved or printed anywhere until the system has said that it isn't the recording. Another program could still move files between that question and the save, and the system can't tell which file a piped recording came from.
+- **Length.** The pattern fills a whole number of beats. The mix has those beats times `--loops`, plus the count-in's. It lasts as long as they take at its tempo, to the nearest pair.
+- **No drift.** Every click starts within half a pair of its exact time. So does every hit, counted from the pattern's start, and no two bars differ in length by more than one pair. The pattern starts on the mix's first pair, or after a count-in less than one pair from its exact time.
+- **The count-in.** It holds just the clicks and the silence that are described above, so no drum is heard during it. What follows is the mix that the same pattern and cuts give without a count-in, pair for pair and to the same length.
+- **Quiet cuts.** Both cuts of every piece are at the quietest point within the allowed distance, as "Cuts" describes, except that the recording's ends stay put. That distance is the least of `--reach`, a quarter of the sound that a hit has time for, and a quarter of the shortest slice, rounded down to whole pairs. A piece always keeps at least half of its pairs. At the recording's own tempo, neighboring slices that each have one hit share the cut between them.
+- **On the beat.** The steps play in order, and each is divided evenly among its hits. A slice's beat falls at the very start of its hit, or in reverse at the very end, and the whole piece is played in time with it. The cuts decide only what's heard. So a drum just before a late cut is left out of its own slice, and is heard at the end of the slice before.
+- **Left and right, and nothing else.** After the count-in, each pair of the mix is the sum of what the hits play at that moment, left to left and right to right, clipped as each is added. Where none plays there's silence. That covers the SIMD shuffles for all three speeds, forward and reversed. At the pattern's start and the mix's end, you hear what you would if the pattern played on before and after.
+- **The recording.** The mix or the sheet goes to a file only after the system has said that the file isn't the recording. That doesn't protect a piped recording's file, or one that another program moves during the run. Nor does it stop the shell's `>` from emptying the recording, or error messages that you send there.
 
 src/heard.stet has the definition of the mix that the renderer is proved against, and src/count_in.stet has that of the clicks.
 
 ## What's only tested
-- **Reading the options, the times and the pattern's letters,** and that a run is refused only when it should be. Generated command lines are run on noise, and the saved mix is compared with a slow, separate model's.
+- **Reading the options, the times and the pattern,** and that a run is refused only when it should be. Generated command lines are run on noise, and the saved mix is compared with a slow, separate model's.
 - **That two runs differ only by their count-in.** Generated command lines are run with and without `--count-in`, and their mixes are compared.
 - **Which files are refused.** There's a test for each kind of file and each kind of damage.
 - **Floats.** Every halfway point is tried, and floats of every size are compared with a model that uses only integers.
