@@ -24,3 +24,21 @@ Each still behaves as NOTES.md says.
 - Two runs at once to the same names left one's mix beside the other's sheet 34 times in 100, and all exited with 0.
 - A WAV with a data size of 0xFFFFFFFF that's cut short gives a wrong tempo with no warning. Given twice, its second header is played.
 - A stretch that ends 2 ms late clicks before a rest, an untagged MP3's header isn't refused, and a `--sheet` that turns out to be the new mix is refused after that mix is saved.
+
+## 2027-01-07, of aa4104e
+**No bug was found.** The code is the same as above, so this review looked where that one didn't. Nobody listened to the sound, and none of it was of real drums.
+
+### What was tried
+- **A failing disk under the built program.** In 2,476 runs, strace failed a system call, and in 149 more it killed the program at one. The recording was never changed, each output was old or wholly new, and exit 0 always meant that both were new. A failed `stat` or `close` can leave a temporary file behind. In 180 saves of 20 s to an hour of sound, Ctrl-C or SIGTERM kept both old files.
+- **Answers that need no model,** on 600 random setups. The slices in order give the recording back, and at half speed each pair twice. Reversed and last first, they give it backward. Swapping its sides swaps the mix's, and `--loops` is the same as typing the pattern again. A WAV mix, chopped again from where its sheet ends the count-in, gives the mix without one.
+- **Other builds.** On those setups, `stet release`'s program gave the same bytes. So did a scratch copy that was patched to use the shuffles for processors without AVX2.
+- **Files that other programs wrote:** the 23 sound files in CPython's tests. The 16-bit and 24-bit WAVs came through exactly. All the others were refused but an HCOM file, which was taken as raw, as in question 1 above.
+- **Other streams and paths:** a named pipe whose writer comes late and starts a byte at a time, a piped 4 GB take (2 s, in 4 GB of memory), and a sheet printed to a stalled non-blocking pipe, socket or terminal. No output reached the recording by a trailing slash, a missing folder, a chain of 70 links or a 4 KB path.
+
+### For the owner to decide
+None of these breaks README.md or NOTES.md, but each could hurt a user. The worst is first.
+1. **May `--out` replace another take without asking?** With take1.wav and take2.wav in the folder, `chop -b 8 -p 1 -o take*.wav` leaves out the mix's name. It replaces take1.wav with a mix of take2.wav, and exits with 0. Only the recording that's being read is protected.
+2. **Should a WAV be refused if its header gives too little sound?** A recorder that loses power may leave one. The 5 s of `drums.raw` under a header for 4 s, with `-b 8`, gave 120 BPM for 96, with exit 0. NOTES.md says that nothing after the sound is looked at.
+3. **Should README.md warn against a large `--reach`?** The accepted limit on late cuts speaks of "a very short hit", but an ordinary hi-hat is enough. `drums.raw -b 8 --slices-per-beat 2 -p "1 . 2 ." --reach 50ms` plays slice 2's hat in the first rest, and count 2 is silent for 47 ms. At 100ms, 5 of the 16 slices lose their first 77 ms. At 5, 10, 20 and 30ms, none lost anything.
+4. **Should an option that's given twice be refused?** A second `-p` silently replaces the first, so a pattern typed as one `-p` for each bar plays only its last bar.
+5. **Should a file that's larger than memory get an ordinary refusal?** A 30 GB raw file with `--to 5`, on a machine with 24 GB, stops with `stopped: Memory` and exit 102. README.md says that the whole file is held in memory, but lists only exits 2 and 3.
