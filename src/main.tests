@@ -902,3 +902,36 @@ test "one click, none and too many" with scenarios {
     )
   })
 }
+
+// And these are the owner's examples of slips, with other letters for the sound.
+
+fn letters(size: Size) -> List<u8> { List.filled_by(size, at => 'a' + u8(at % 26)) }
+
+const in_order_sheet = """
+  4 beats at 120 BPM
+  0:02.000 long, 128 sample pairs at 64 Hz
+
+  Eight 1
+    bar  count       time     sample  sound
+      1      1   0:00.000          0  slice 1
+             2   0:00.500         32  slice 2
+             3   0:01.000         64  slice 3
+             4   0:01.500         96  slice 4
+
+  """
+
+test "leaving out the mix's name doesn't replace a take" with scenarios {
+  with_tool(() => {
+    first_take = riff.plain(64, letters(512))
+    write_file("take1.wav", first_take)
+    write_file("take2.wav", riff.plain(64, letters(256)))
+    expect_refusal(
+      "-b 4 -p 1 -o take1.wav take2.wav",
+      2,
+      "--out would overwrite \"take1.wav\". If you mean it to, name the recording first",
+    )
+    expect read_file_bytes("take1.wav") == first_take
+    expect run_command("-b 4 -p '1 2 3 4' -o new.wav take1.wav")
+      == CommandResult { stdout: in_order_sheet }
+  })
+}
