@@ -237,12 +237,25 @@ spec fn is_known_not_to_be_recording(path: Path) -> Bool {
   }
 }
 
+spec fn is_named_first(recording: cli.File) -> Bool {
+  any Env.args() returned arguments { arguments.size > 0 and recording.text() == arguments[0] }
+}
+
+spec fn is_known_to_hold_no_file(path: Path) -> Bool {
+  any io.stat(asked) returned found { identical(asked, path) and found?.kind != :file }
+}
+
 fn run(options: Options) {
   // Nothing is saved or printed until it's known that it won't go to the recording.
   claim before io.save_with(path, _, _) { is_known_not_to_be_recording(path) }
   claim before io.with_stdout(_) { is_known_not_to_be_recording(standard_output) }
   claim never uses Stdout except [io.with_stdout]
   claim never uses Console except [io.with_stdout]
+
+  // No existing file is replaced unless the recording was named first.
+  claim before io.save_with(path, _, _) {
+    is_named_first(options.recording) or is_known_to_hold_no_file(path)
+  }
 
   // What's chopped is just the stretch that was asked for, as raw stereo.
   claim before plan(planned, _) {

@@ -490,6 +490,36 @@ test "no output overwrites the recording or the other output" with scenarios {
   })
 }
 
+test "in any order of arguments, a file is replaced only if the recording is first" (seed: u64)
+    with scenarios {
+  var rng = random.new(seed)
+  out = ["mix", "./mix", "new", "/dev/null"][rng.below(4)]
+  sheet = ["sheet", "new.txt", ""][rng.below(3)]
+
+  // The recording's name is also the value of two options.
+  var arguments: List<Text> = ["2", "-b 2", "-p 2"]
+  arguments.push("{["-o ", "-o", "--out ", "--out="][rng.below(4)]}{out}")
+  if sheet != "" {
+    arguments.push("{["-s ", "-s", "--sheet ", "--sheet="][rng.below(4)]}{sheet}")
+  }
+
+  rng.shuffle(edit arguments)
+  with_tool(() => {
+    write_file("2", to_bytes(ramp(400)))
+    old_files = main_host().edit_disk(disk => copy disk.files)
+    result = run_command(arguments.join(" "))
+    if arguments[0] != "2" and (out.ends_with("mix") or sheet == "sheet") {
+      expect result.exit_code == 2 and result.stdout == "" and result.stderr.contains("first")
+      expect main_host().edit_disk(disk => copy disk.files) == old_files
+    } else {
+      usual = run_command("2 -b 2 -p 2 -o usual")
+      expect result.exit_code == 0
+      expect out == "/dev/null" or read_file_bytes(out) == read_file_bytes("usual")
+      expect if sheet == "" { result == usual } else { read_file(sheet) == usual.stdout }
+    }
+  })
+}
+
 test "the sheet doesn't replace a new mix on a disk that ignores case" with scenarios {
   with_tool(() => {
     main_host().edit_disk(disk => { disk.ignores_case = true })

@@ -65,6 +65,20 @@ for outputs in '--out new --sheet link' '--out link --sheet new'; do
   rm new
 done
 
+# Unless the recording is first, no file is replaced through a link either.
+printf 'another take' > take
+ln -s take soft_take
+for outputs in '--out soft_take' '--out new --sheet soft_take'; do
+  expect_exit 2 "$PROGRAM" --beats 2 --pattern 2r $outputs drums
+  expect_text err 'name the recording first'
+done
+[ "$(cat take)" = 'another take' ]
+[ ! -e new ]
+
+# A device, or a link to a new name, works in any order.
+expect_exit 0 "$PROGRAM" --beats 2 --pattern '1 2' --out link --sheet /dev/null drums
+cmp new drums
+
 # The recording can come through a pipe, which is how a shell passes <(sox drums.wav -t raw -).
 for pipe in /dev/fd/3 /dev/stdin; do
   for sheet in '' '--sheet sheet'; do
