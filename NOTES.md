@@ -14,6 +14,7 @@
 8. A mix and its sheet are the same, pair for pair, as if the take had first been converted and trimmed to raw. Left stays left, and no header is ever heard.
 9. A WAV mix's header gives its true rate and exact length.
 10. A count-in changes nothing that's heard after it, and no drum is heard during it.
+11. No existing file is replaced unless the recording was named first.
 
 ## Other rules
 - `--beats` counts the beats of the stretch from `--from` to `--to`. The mix has as many beats as the pattern fills, times `--loops`, plus `--count-in`, at the stretch's own tempo unless `--tempo` sets another.
@@ -38,7 +39,8 @@
 - The recording may come through a pipe. A pipe doesn't say which file it came from, so `chop <(cat drums.raw) … --out drums.raw` replaces the drums.
 - A pattern is refused if one of its hits would be shorter than a sample.
 - `--tempo` is from 1 to 1000, with up to three decimal places. `--beats`, `--loops` and the rate, from `--rate` or a header, go from 1 to a million.
-- `--out` and `--sheet` replace existing files, and can't be pipes. Neither may be the recording, or the other. If they only turn out to be one file once the mix is saved, as with a link to a new file, the mix is kept and the sheet is refused. That's the one refusal that changes a file, and a limit that the owner accepts. No older file is lost.
+- Unless the recording is the very first argument, an `--out` or `--sheet` that leads to an existing ordinary file is refused, even an empty one. They're looked at once, just before the save, so a file that another program makes during the save is replaced.
+- `--out` and `--sheet` can't be pipes. Neither may be the recording, or the other. If they only turn out to be one file once the mix is saved, as with a link to a new file, the mix is kept and the sheet is refused. That's the one refusal that changes a file, and a limit that the owner accepts. No older file is lost.
 - The mix is saved before its sheet. Ctrl-C, a crash or a failing disk between the two leaves a new mix beside an old sheet, and the run is seen to fail. Two runs that save to the same names at once can leave one's mix beside the other's sheet, and both exit with 0.
 - A printed sheet is refused if the shell has sent it to the recording or the mix, as with `>> drums.raw`. That can't undo the shell's own `>`, which empties the file first, and error messages go wherever they're sent.
 - Ctrl-C, SIGTERM or SIGHUP stops a save and removes what it had written. `kill -9`, a second Ctrl-C or a power cut can leave that in a hidden `.NAME.….saving~` file, until the next save to that name.

@@ -64,6 +64,8 @@ A beat is seldom a whole number of pairs. The whole mix's length is rounded once
 
 **The mix** is a 16-bit stereo WAV if the name after `--out` ends in `.wav`, in any letter case, and otherwise it's raw. A WAV holds 1,073,741,814 pairs at most, which is 6 hours and 45 minutes at 44100 Hz, so a longer one is refused. That includes its count-in.
 
+**To replace an old mix or sheet, name the recording first.** Otherwise an `--out` or `--sheet` that leads to an existing ordinary file is refused, so `chop -b 8 -p 1 -o take*.wav` can't replace one take with a mix of the next. New names and /dev/null work in any order.
+
 ## Patterns
 The recording is cut into equal slices, numbered from 1. A *slot* is the time that one slice takes, which is a beat unless you set `--slices-per-beat`. A step takes one slot, unless it says otherwise.
 
@@ -99,6 +101,7 @@ Letters combine, as in `3rhx2`. A pattern has to fill a whole number of beats.
 It exits with 2 if it refuses the options, the pattern or the recording, and with 3 if it can't save.
 
 ## Limits
+- A take can't be told from an old mix. **With the recording first, `--out` and `--sheet` replace even another take.**
 - If `--out` and `--sheet` only turn out to be one file once the mix is saved, as with a link to a new file, it exits with 2 and the new mix stays. No other refusal changes a file.
 - Nothing is left off the end of a WAV whose data size is 0xFFFFFFFF. Tags or a pad byte after its sound are played, or refused if they end partway through a block.
 
@@ -121,6 +124,7 @@ A *pair* is a left sample and its right one. A *hit* is one playing of a slice, 
 - **On the beat.** The steps play in order, and each is divided evenly among its hits. A slice's beat falls at the very start of its hit, or in reverse at the very end, and the whole piece is played in time with it. The cuts decide only what's heard. So a drum just before a late cut is left out of its own slice, and is heard at the end of the slice before.
 - **Left and right, and nothing else.** After the count-in, each pair of the mix is the sum of what the hits play at that moment, left to left and right to right, clipped as each is added. Where none plays there's silence. That covers the SIMD shuffles for all three speeds, forward and reversed. At the pattern's start and the mix's end, you hear what you would if the pattern played on before and after.
 - **The recording.** The mix or the sheet goes to a file only after the system has said that the file isn't the recording. That doesn't protect a piped recording's file, or one that another program moves during the run. Nor does it stop the shell's `>` from emptying the recording, or error messages that you send there.
+- **Other files.** Unless the first argument is the recording's name, the mix or the sheet is saved only where the system has said that there's no ordinary file. That doesn't protect one that another program puts there during the save.
 
 src/heard.stet has the definition of the mix that the renderer is proved against, and src/count_in.stet has that of the clicks.
 

@@ -150,6 +150,21 @@ fn header_for(name: Str, mix: Mix, rate: Rate) -> List<u8> {
   wav.header(rate, frames)
 }
 
+// An argument that starts with a dash is an option, even if the recording has the same name.
+fn is_first_argument(recording: cli.File) -> Bool {
+  Env.args() is [first, ..] and recording.text() == first and not first.starts_with("-")
+}
+
+// A take can't be told from an old mix, and `-o take*.wav` gives one take as --out and the next as
+// the recording.
+fn check_replaces_nothing(option: Str, path: Path) {
+  if io.stat(path)?.kind == :file {
+    fail Failure.refused(
+      "{option} would overwrite \"{path}\". If you mean it to, name the recording first"
+    )
+  }
+}
+
 fn check_paths(recording: Path, out: Path, sheet_path: Path?) {
   if io.is_same_file(out, recording) { fail Failure.refused("--out would overwrite the recording") }
   path = sheet_path else return check_standard_output(recording, out)
@@ -290,6 +305,11 @@ fn run(options: Options) {
   out = options.out.path()
   sheet_path = options.sheet?.path()
   {
+    if not is_first_argument(options.recording) {
+      check_replaces_nothing("--out", out)
+      if sheet_path is some(path) { check_replaces_nothing("--sheet", path) }
+    }
+
     check_paths(options.recording.path(), out, sheet_path)
     save_until_signal(header, mix, recording.rate, options, out, sheet_path)
     if sheet_path is none {

@@ -520,6 +520,17 @@ test "in any order of arguments, a file is replaced only if the recording is fir
   })
 }
 
+test "an option that's spelled like the recording doesn't put it first" with scenarios {
+  with_tool(() => {
+    write_file("-omix", "LLRR")
+    expect_refusal(
+      "-omix -b 1 -p 1 -- -omix",
+      2,
+      "--out would overwrite \"mix\". If you mean it to, name the recording first",
+    )
+  })
+}
+
 test "the sheet doesn't replace a new mix on a disk that ignores case" with scenarios {
   with_tool(() => {
     main_host().edit_disk(disk => { disk.ignores_case = true })
