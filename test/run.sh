@@ -49,7 +49,12 @@ done
 [ "$(cat drums)" = AAaaBBbbCCccDDdd ]
 [ "$(cat mix)" = DDddCCccAAaaAAaaBBbbBBbbAAaaAAaa ]
 
-# It can go anywhere else, and both outputs can be thrown away.
+# Nor does a refusal's message go into the recording.
+expect_exit 2 sh -c "$chop --out mix >> drums 2>&1"
+expect_exit 2 sh -c '"$PROGRAM" drums --beats 2 --pattern 9 --out mix 2>> drums'
+printf 'AAaaBBbbCCccDDdd' | cmp - drums
+
+# The sheet can go anywhere else, and both outputs can be thrown away.
 expect_exit 0 sh -c "$chop --out mix > printed"
 expect_text printed 'slice 2, reversed'
 expect_exit 0 sh -c "$chop --out mix | cat"
