@@ -183,6 +183,7 @@ fn check_sheet_is_not_mix(sheet_path: Path, out: Path) {
 }
 
 const standard_output: Path = "/dev/stdout"
+const standard_error: Path = "/dev/stderr"
 
 // A shell can send the printed sheet to any file.
 fn check_standard_output(recording: Path, out: Path) {
@@ -327,6 +328,16 @@ fn report_error(exit_code: u8, message: Str) -> u8 {
 }
 
 fn main() -> u8 {
+  // Once the options are read, no message is written until the system has said that standard error
+  // isn't the recording, or that it can't tell.
+  claim never uses Log except [cli.report, io.report]
+  claim before io.report(_, _) {
+    any run(given) failed _ {
+      io.is_same_file(standard_error, given.recording.path()) returned false
+        or io.is_same_file(standard_error, given.recording.path()) failed _
+    }
+  }
+
   options = cli.read<Options>("chop") catch e { return cli.report(e) }
   run(options) catch failure {
     return match failure {
