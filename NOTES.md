@@ -15,6 +15,7 @@
 9. A WAV mix's header gives its true rate and exact length.
 10. A count-in changes nothing that's heard after it, and no drum is heard during it.
 11. No existing file is replaced unless the recording was named first.
+12. Once its options are read, a run that's refused or can't save leaves every byte of the recording as it was.
 
 ## Other rules
 - `--beats` counts the beats of the stretch from `--from` to `--to`. The mix has as many beats as the pattern fills, times `--loops`, plus `--count-in`, at the stretch's own tempo unless `--tempo` sets another.
@@ -36,11 +37,12 @@
 - A raw recording that ends partway through a pair is refused, and so is a WAV whose sound is missing, short or ends partway through a block, even if the stretch ends before the damage.
 - A time is seconds, or minutes and two-digit seconds under 60, with up to six decimals. It has no sign or unit, and a point needs a digit on each side. Once times are rounded to pairs, a `--to` past the end is refused, and so is a stretch with fewer pairs than slices.
 - An `--out` whose name ends in `.wav`, in any letter case, gets a 44-byte header, and is refused above 1,073,741,814 pairs, with its count-in. It's the name that was typed that counts, and not where a link leads.
-- The recording may come through a pipe. A pipe doesn't say which file it came from, so `chop <(cat drums.raw) … --out drums.raw` replaces the drums.
+- The recording may come through a pipe. A pipe doesn't say which file it came from, so `chop <(cat drums.raw) … --out drums.raw` replaces the drums, and `2>> drums.raw` adds any message to them.
 - A pattern is refused if one of its hits would be shorter than a sample.
 - `--tempo` is from 1 to 1000, with up to three decimal places. `--beats`, `--loops` and the rate, from `--rate` or a header, go from 1 to a million.
 - Unless the recording is the very first argument, an `--out` or `--sheet` that leads to an existing ordinary file is refused, even an empty one. They're looked at once, just before the save, so a file that another program makes during the save is replaced.
 - `--out` and `--sheet` can't be pipes. Neither may be the recording, or the other. If they only turn out to be one file once the mix is saved, as with a link to a new file, the mix is kept and the sheet is refused. That's the one refusal that changes a file, and a limit that the owner accepts. No older file is lost.
 - The mix is saved before its sheet. Ctrl-C, a crash or a failing disk between the two leaves a new mix beside an old sheet, and the run is seen to fail. Two runs that save to the same names at once can leave one's mix beside the other's sheet, and both exit with 0.
-- A printed sheet is refused if the shell has sent it to the recording or the mix, as with `>> drums.raw`. That can't undo the shell's own `>`, which empties the file first, and error messages go wherever they're sent.
+- A printed sheet is refused if the shell has sent it to the recording or the mix, as with `>> drums.raw`. That can't undo the shell's own `>`, which empties the file first.
+- When standard error is the recording, no message is written, and the exit code is the same. If a failing disk can't say whether it is, the message is kept out of any ordinary file. If the recording's name can't be followed, as with a loop of links or a folder that's denied, the message is written.
 - Ctrl-C, SIGTERM or SIGHUP stops a save and removes what it had written. `kill -9`, a second Ctrl-C or a power cut can leave that in a hidden `.NAME.….saving~` file, until the next save to that name.

@@ -103,6 +103,7 @@ It exits with 2 if it refuses the options, the pattern or the recording, and wit
 ## Limits
 - A take can't be told from an old mix. **With the recording first, `--out` and `--sheet` replace even another take.**
 - If `--out` and `--sheet` only turn out to be one file once the mix is saved, as with a link to a new file, it exits with 2 and the new mix stays. No other refusal changes a file.
+- When standard error is the recording, as with `2>> drums.raw`, a run that's refused or can't save writes no message, and keeps its exit code. But options that can't be read at all, and crashes, may still print there and damage it.
 - Nothing is left off the end of a WAV whose data size is 0xFFFFFFFF. Tags or a pad byte after its sound are played, or refused if they end partway through a block.
 
 ## Cuts
@@ -123,7 +124,8 @@ A *pair* is a left sample and its right one. A *hit* is one playing of a slice, 
 - **Quiet cuts.** Both cuts of every piece are at the quietest point within the allowed distance, as "Cuts" describes, except that the recording's ends stay put. That distance is the least of `--reach`, a quarter of the sound that a hit has time for, and a quarter of the shortest slice, rounded down to whole pairs. A piece always keeps at least half of its pairs. At the recording's own tempo, neighboring slices that each have one hit share the cut between them.
 - **On the beat.** The steps play in order, and each is divided evenly among its hits. A slice's beat falls at the very start of its hit, or in reverse at the very end, and the whole piece is played in time with it. The cuts decide only what's heard. So a drum just before a late cut is left out of its own slice, and is heard at the end of the slice before.
 - **Left and right, and nothing else.** After the count-in, each pair of the mix is the sum of what the hits play at that moment, left to left and right to right, clipped as each is added. Where none plays there's silence. That covers the SIMD shuffles for all three speeds, forward and reversed. At the pattern's start and the mix's end, you hear what you would if the pattern played on before and after.
-- **The recording.** The mix or the sheet goes to a file only after the system has said that the file isn't the recording. That doesn't protect a piped recording's file, or one that another program moves during the run. Nor does it stop the shell's `>` from emptying the recording, or error messages that you send there.
+- **The recording.** The mix or the sheet goes to a file only after the system has said that the file isn't the recording. That doesn't protect a piped recording's file, or one that another program moves during the run. Nor does it stop the shell's `>` from emptying the recording.
+- **Messages.** Once the options are read, a message is written only after the system has said that standard error isn't the recording, or that it can't tell. What happens when it can't tell is only tested.
 - **Other files.** Unless the first argument is the recording's name, the mix or the sheet is saved only where the system has said that there's no ordinary file. That doesn't protect one that another program puts there during the save.
 
 src/heard.stet has the definition of the mix that the renderer is proved against, and src/count_in.stet has that of the clicks.

@@ -322,8 +322,21 @@ fn run(options: Options) {
   }
 }
 
-// Prints the message on standard error, with any control characters escaped, and returns the code.
-fn report_error(exit_code: u8, message: Str) -> u8 {
+// A shell can send messages to any file.
+fn may_be_standard_error(recording: Path) -> Bool {
+  io.is_same_file(standard_error, recording) catch e {
+    // A name that can't be followed leads to no recording, and the user needs to hear of that.
+    if e.reason is :denied | :invalid { return false }
+
+    // When the disk is failing, any ordinary file might be the recording.
+    (io.stat(standard_error)?.kind == :file) catch _ { true }
+  }
+}
+
+// Prints the message on standard error, with any control characters escaped, unless that could
+// damage the recording. Returns the code either way.
+fn report_error(exit_code: u8, message: Str, recording: Path) -> u8 {
+  if may_be_standard_error(recording) { return exit_code }
   io.report(exit_code, "chop: {system.unquoted_line(message)}")
 }
 
@@ -341,8 +354,8 @@ fn main() -> u8 {
   options = cli.read<Options>("chop") catch e { return cli.report(e) }
   run(options) catch failure {
     return match failure {
-      :refused(message) => report_error(2, message)
-      :write_failed(message) => report_error(3, message)
+      :refused(message) => report_error(2, message, options.recording.path())
+      :write_failed(message) => report_error(3, message, options.recording.path())
       :interrupted => 3  // The program ends by the signal, so this code isn't seen.
     }
   }

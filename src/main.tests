@@ -1,9 +1,11 @@
 // These tests run the real main on a simulated machine.
+import file_details
 import random
 import server/scenarios {
   CommandResult, check_all_or_nothing, check_concurrent, main_host, read_file, read_file_bytes,
   power_loss, remove_file, run_command, set_disk_fault, start_command, write_file,
 }
+import system { FakeDisk }
 import tasks
 import unix
 import ./dancer
@@ -538,6 +540,23 @@ test "the sheet doesn't replace a new mix on a disk that ignores case" with scen
     expect_refusal("drums -b 2 -p '1 2' -o new -s NEW", 2, "--sheet would overwrite the mix")
     expect read_file_bytes("new") == to_bytes(ramp(400))
   })
+}
+
+// test/messages.py has the cases in which the system can say where messages go.
+test "on a failing disk, a message is kept out of any ordinary file"
+    with Fs, Disk, FileInfo, FileControl = FakeDisk.new() {
+  Fs.files["log"] = []
+  is_file = each(false, true)
+  target: Path = if is_file { "/here/log" } else { "/dev/null" }
+  file_details.make_symlink(target, standard_error)
+  expect not may_be_standard_error("drums")
+
+  FileInfo.stat.answer_next(:failed(:other))
+  expect may_be_standard_error("drums") == is_file
+
+  // This time it can't even say whether standard error is a file.
+  for _ in 0..2 { FileInfo.stat.answer_next(:failed(:other)) }
+  expect may_be_standard_error("drums")
 }
 
 test "a mistake in either output's path leaves both files alone" with scenarios {
