@@ -23,6 +23,8 @@ FAILURES = [
     (DRUMS, "-p 1 -o no/mix", 3),
     (DRUMS, "-p 1 -o mix -s no/sheet", 3),
     (DRUMS, "-p 1 -o loop", 3),
+    (DRUMS, "-p 1 -o links", 3),
+    (DRUMS, "-p 1 -o /dev", 3),
     (DRUMS, "-p 1 -o /dev/null >&-", 3),
 ]
 
@@ -34,13 +36,14 @@ def chop(arguments):
 drums, log = Path("drums"), Path("log")
 drums.touch()
 os.link("drums", "hard")
-os.symlink("drums", "soft")
+os.mkdir("links")
+os.symlink("../drums", "links/soft")
 os.symlink("loop", "loop")
 
 for contents, options, exit_code in FAILURES:
     drums.write_bytes(contents)
-    for start in ["drums -b 2", "-b 2 drums", "soft -b 2", "hard -b 2", "/dev/stdin -b 2"]:
-        for redirect in ["2>> drums", "2<> drums", "2>> soft", "2>> hard", "2> log"]:
+    for start in ["drums -b 2", "-b 2 drums", "links/soft -b 2", "hard -b 2", "/dev/stdin -b 2"]:
+        for redirect in ["2>> drums", "2<> drums", "2>> links/soft", "2>> hard", "2> log"]:
             arguments = f"{start} {options} {redirect}"
             assert chop(arguments) == exit_code, arguments
             assert drums.read_bytes() == contents, arguments
