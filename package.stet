@@ -2,6 +2,8 @@ stet 55 sha384:26ddffcae810c9e652173bd82c143449b901fbec22662ef3d37be99e9c436ea6b
 
 // All that this program may access. If its code needs more, stet check says what to add.
 limits src/main.stet
-  may read $1, /dev/stdout, /dev/stderr
+  // The claims in src/main.stet limit its reads. A list here would deny a link that's inside a
+  // folder given as --out, and the runtime would say so on standard error, even into the recording.
+  may read anything
   may edit $--out, $--sheet
   only src/main may use files

@@ -57,7 +57,8 @@ Options is cli.Cli {
 }
 
 // It can only change a file by a save, which replaces all of it or nothing, or by printing to it.
-claim never uses files except [files.read, io.save_with]
+// Only `io.read` sees what's in one.
+claim never uses files except [io.read, io.stat, io.is_same_file, io.is_within, io.save_with]
 
 // The ways that a run can fail. The text is the message for the user.
 type Failure = refused(Text) | write_failed(Text) | interrupted
@@ -262,6 +263,8 @@ spec fn is_known_to_hold_no_file(path: Path) -> Bool {
 }
 
 fn run(options: Options) {
+  claim before io.read(path, _) { identical(path, options.recording.path()) }
+
   // Nothing is saved or printed until it's known that it won't go to the recording.
   claim before io.save_with(path, _, _) { is_known_not_to_be_recording(path) }
   claim before io.with_stdout(_) { is_known_not_to_be_recording(standard_output) }
