@@ -995,3 +995,20 @@ test "leaving out the mix's name doesn't replace a take" with scenarios {
       == CommandResult { stdout: in_order_sheet }
   })
 }
+
+test "CAF and Wave64 files aren't played as raw" with scenarios {
+  with_tool(() => {
+    for (contents, kind) in [
+      (concat(["caff", [0, 1, 0, 0], "desc", letters(52)]), "CAF"),
+      (concat(["riff", letters(20), "wave", letters(36)]), "Wave64"),
+    ] {
+      write_file("take", contents)
+      expect_refusal(
+        "take -b 4 -p '1 2 3 4' -o mix.wav",
+        2,
+        "the recording is {kind}, and has to be WAV or raw samples",
+      )
+      expect read_file_bytes("mix.wav") is none
+    }
+  })
+}
