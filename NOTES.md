@@ -29,7 +29,7 @@
 - Speeds change only by repeating or dropping pairs. There's no filtering and there are no fades.
 - Where overlapping pieces add up to more than 16 bits, the sum clips.
 - A position that falls halfway between two samples goes to the later one.
-- A recording's first bytes say what it is, and its name doesn't. RIFF WAVE is read as WAV. RIFX, RF64 and BW64 with `WAVE` at byte 8 are refused by name, and so are AIFF, AU, FLAC, Ogg, tagged MP3 and M4A. Anything else is raw: signed 16-bit little-endian, left first.
+- A recording's first bytes say what it is, and its name doesn't. RIFF WAVE is read as WAV. RIFX, RF64 and BW64 with `WAVE` at byte 8 are refused by name, and so are Wave64 (`riff`, with `wave` at byte 24), CAF (`caff`), AIFF, AU, FLAC, Ogg, tagged MP3 and M4A. Anything else is raw: signed 16-bit little-endian, left first.
 - A WAV has one or two channels of 16-bit or 24-bit integers or 32-bit floats, and mono plays on both sides. Samples are rounded to the nearest 16-bit value, a half upward, and clip. A float that isn't a number is 0.
 - A WAV's first format chunk and first data chunk count, and nothing after the sound is looked at. The outer size, the bytes a second, and an extensible header's valid bits and speaker positions are ignored. So 20 bits stored in 24 are read, and 24 stored in 32 are refused.
 - A data size of 0xFFFFFFFF leaves nothing off the end, which is a limit that the owner accepts. So tags after such a sound are played as sound, or refused if they end partway through a block. A pad byte after an odd number of 24-bit mono samples is refused too.

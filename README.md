@@ -57,8 +57,8 @@ A beat is seldom a whole number of pairs. The whole mix's length is rounded once
 **The recording** is known by its first bytes, whatever its name, and may come through a pipe.
 - A WAV may have one or two channels of 16-bit or 24-bit integers or 32-bit floats, under a plain or an extensible header, which gives the rate. Mono plays on both sides. A 24-bit sample is divided by 256, and a float is multiplied by 32768. Both round to the nearest, a half upward, and clip to 16 bits. A float that isn't a number becomes 0.
 - Its other chunks are skipped. A data size of 0xFFFFFFFF, as converters write to a pipe, means that everything up to the end is sound.
-- Other WAVs and damaged ones are refused, and so are RIFX, RF64, BW64, AIFF, AU, FLAC, Ogg, M4A, and MP3 that starts with an ID3 tag.
-- Anything else is taken to be raw. **An untagged MP3 can't be told from raw samples, and may play as loud noise.**
+- Other WAVs and damaged ones are refused, and so are RIFX, RF64, BW64, Wave64, AIFF, CAF, AU, FLAC, Ogg, M4A, and MP3 that starts with an ID3 tag.
+- **Any format that isn't listed here is taken as raw, and may play as loud noise.** That includes an untagged MP3, which can't be told from raw samples.
 
 **The loop** runs from the pair at `--from`, and stops before the one at `--to`. A time is seconds, or minutes and two-digit seconds, with up to six decimals: `62.5` or `1:02.5`. Both count from the start of the file's sound, and go to the nearest pair, a half to the later one. That stretch is treated just as a recording trimmed there would be, and it's what the sections below mean by the recording.
 

@@ -7,7 +7,9 @@ pub table Kind | title: Str {
   rifx         | "RIFX"
   rf64         | "RF64"
   bw64         | "BW64"
+  wave64       | "Wave64"
   aiff         | "AIFF"
+  caf          | "CAF"
   au           | "AU"
   flac         | "FLAC"
   ogg          | "Ogg"
@@ -24,10 +26,12 @@ pub fn of_file(file: [u8]) -> Kind {
     if file.starts_with("BW64") { return :bw64 }
   }
 
+  if file.starts_with("riff") and has_at(file, 24, "wave") { return :wave64 }
   if file.starts_with("FORM") and (has_at(file, 8, "AIFF") or has_at(file, 8, "AIFC")) {
     return :aiff
   }
 
+  if file.starts_with("caff") { return :caf }
   if file.starts_with(".snd") { return :au }
   if file.starts_with("fLaC") { return :flac }
   if file.starts_with("OggS") { return :ogg }
