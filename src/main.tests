@@ -1012,3 +1012,57 @@ test "CAF and Wave64 files aren't played as raw" with scenarios {
     }
   })
 }
+
+const unfinished_sheet = """
+  4 beats at 96 BPM
+  0:02.500 long, 160 sample pairs at 64 Hz
+
+  Eight 1
+    bar  count       time     sample  sound
+      1      1   0:00.000          0  slice 1
+             2   0:00.625         40  slice 2
+             3   0:01.250         80  slice 3
+             4   0:01.875        120  slice 4
+
+  """
+
+test "a WAV with much more sound than its header gives needs --to" with scenarios {
+  with_tool(() => {
+    write_file("take.wav", riff.plain(64, letters(1024)) + letters(4097))
+    expect_refusal(
+      "take.wav -b 4 -p '1 2 3 4' -o mix.wav",
+      2,
+      "the WAV file's header may give too little sound, as 4097 more bytes follow. "
+        + "If the loop is within what it gives, say where it ends with --to",
+    )
+    expect read_file_bytes("mix.wav") is none
+    expect run_command("take.wav --to 2.5 -b 4 -p '1 2 3 4' -o mix.wav")
+      == CommandResult { stdout: unfinished_sheet }
+  })
+}
+
+const tagged_sheet = """
+  4 beats at 80 BPM
+  0:03.000 long, 192 sample pairs at 64 Hz
+
+  Eight 1
+    bar  count       time     sample  sound
+      1      1   0:00.000          0  slice 1
+             2   0:00.750         48  slice 2
+             3   0:01.500         96  slice 3
+             4   0:02.250        144  slice 4
+
+  """
+
+test "a WAV with a long tag after its sound doesn't need --to" with scenarios {
+  with_tool(() => {
+    write_file("take.wav", riff.file([
+      riff.chunk("fmt ", riff.format(1, 2, 16, 64)),
+      riff.chunk("data", letters(768)),
+      riff.chunk("id3 ", letters(5120)),
+    ]))
+    write_file("mix.wav", "an old mix")
+    expect run_command("take.wav -b 4 -p '1 2 3 4' -o mix.wav")
+      == CommandResult { stdout: tagged_sheet }
+  })
+}
