@@ -31,7 +31,8 @@
 - A position that falls halfway between two samples goes to the later one.
 - A recording's first bytes say what it is, and its name doesn't. RIFF WAVE is read as WAV. RIFX, RF64 and BW64 with `WAVE` at byte 8 are refused by name, and so are Wave64 (`riff`, with `wave` at byte 24), CAF (`caff`), AIFF, AU, FLAC, Ogg, tagged MP3 and M4A. Anything else is raw: signed 16-bit little-endian, left first.
 - A WAV has one or two channels of 16-bit or 24-bit integers or 32-bit floats, and mono plays on both sides. Samples are rounded to the nearest 16-bit value, a half upward, and clip. A float that isn't a number is 0.
-- A WAV's first format chunk and first data chunk count, and nothing after the sound is looked at. The outer size, the bytes a second, and an extensible header's valid bits and speaker positions are ignored. So 20 bits stored in 24 are read, and 24 stored in 32 are refused.
+- A WAV's first format chunk and first data chunk count, and nothing after the sound is played. The outer size, the bytes a second, and an extensible header's valid bits and speaker positions are ignored. So 20 bits stored in 24 are read, and 24 stored in 32 are refused.
+- Without `--to`, a WAV is refused if more than 4,096 bytes follow its sound and any pad byte, unless they begin with a whole chunk. The byte after an odd-sized sound is always taken as its pad byte. The chunk needs no pad byte of its own, and nothing after it is looked at. A header that gives no sound at all gets this refusal too, and with `--to` is refused for having none.
 - A data size of 0xFFFFFFFF leaves nothing off the end, which is a limit that the owner accepts. So tags after such a sound are played as sound, or refused if they end partway through a block. A pad byte after an odd number of 24-bit mono samples is refused too.
 - A WAV's header gives the rate, and a `--rate` that differs is refused.
 - A raw recording that ends partway through a pair is refused, and so is a WAV whose sound is missing, short or ends partway through a block, even if the stretch ends before the damage.

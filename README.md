@@ -57,6 +57,7 @@ A beat is seldom a whole number of pairs. The whole mix's length is rounded once
 **The recording** is known by its first bytes, whatever its name, and may come through a pipe.
 - A WAV may have one or two channels of 16-bit or 24-bit integers or 32-bit floats, under a plain or an extensible header, which gives the rate. Mono plays on both sides. A 24-bit sample is divided by 256, and a float is multiplied by 32768. Both round to the nearest, a half upward, and clip to 16 bits. A float that isn't a number becomes 0.
 - Its other chunks are skipped. A data size of 0xFFFFFFFF, as converters write to a pipe, means that everything up to the end is sound.
+- A recorder that loses power can leave a header that gives too little sound. So without `--to`, a WAV is refused if more than 4,096 bytes follow its sound and any pad byte, unless they begin with a whole chunk. That's a name of four characters from space to `~`, and a size whose body fits in the file. With `--to`, you can use the sound that the header gives, but no more.
 - Other WAVs and damaged ones are refused, and so are RIFX, RF64, BW64, Wave64, AIFF, CAF, AU, FLAC, Ogg, M4A, and MP3 that starts with an ID3 tag.
 - **Any format that isn't listed here is taken as raw, and may play as loud noise.** That includes an untagged MP3, which can't be told from raw samples.
 
@@ -104,6 +105,7 @@ It exits with 2 if it refuses the options, the pattern or the recording, and wit
 - A take can't be told from an old mix. **With the recording first, `--out` and `--sheet` replace even another take.**
 - If `--out` and `--sheet` only turn out to be one file once the mix is saved, as with a link to a new file, it exits with 2 and the new mix stays. No other refusal changes a file.
 - When standard error is the recording, as with `2>> drums.raw`, a run that's refused or can't save writes no message, and keeps its exit code. But options that can't be read at all, and crashes, may still print there and damage it.
+- A WAV header that's short by 4,096 bytes or fewer goes unnoticed, and makes the tempo a little fast. Any shortfall goes unnoticed if the sound that's left out happens to begin like a whole chunk.
 - Nothing is left off the end of a WAV whose data size is 0xFFFFFFFF. Tags or a pad byte after its sound are played, or refused if they end partway through a block.
 
 ## Cuts

@@ -61,6 +61,7 @@ pub type Problem =
   | bad_rate(Int)
   | no_sound
   | short_sound
+  | unfinished(following: Int)
   | partial_block
 
 Problem is Shown {
@@ -74,6 +75,9 @@ Problem is Shown {
       :bad_rate(rate) => "the WAV file's rate is {rate} Hz, and has to be from 1 to 1000000"
       :no_sound => "the WAV file's sound is missing"
       :short_sound => "the WAV file's sound is shorter than its header says"
+      :unfinished(following) =>
+        "the WAV file's header may give too little sound, as {following} more bytes follow. "
+          + "If the loop is within what it gives, say where it ends with --to"
       :partial_block => "the WAV file's sound ends partway through a block"
     }
   }
@@ -120,8 +124,9 @@ spec fn is_format(chunk: [u8], format: Format, rate: Int) -> Bool {
 // A converter that writes to a pipe can't go back to fill in the size, and leaves this.
 const up_to_the_end = 0xffff_ffff
 
-// The file has to be one that begins as a WAV does.
-pub fn find_sound(file: [u8]) -> Sound fails Problem {
+// The file has to be one that begins as a WAV does. `needs_end` says that the loop runs to the
+// sound's end, so that a header that gives too little would change its tempo.
+pub fn find_sound(file: [u8], needs_end: Bool = true) -> Sound fails Problem {
   claim if succeeds { is_sound_of(result, file) }
 
   // No damage to a file can crash or hang the search.
@@ -135,10 +140,27 @@ pub fn find_sound(file: [u8]) -> Sound fails Problem {
 
   (start, stated_size) = (data_at + 8, file.load_le32(data_at + 4))
   size = if stated_size == up_to_the_end { file.size - start } else { Int(stated_size) }
-  if size == 0 { fail :no_sound }
   if size > file.size - start { fail :short_sound }
+  if needs_end { check_finished(file, start + size + size % 2) }
+  if size == 0 { fail :no_sound }
   if size % format.block_size() != 0 { fail :partial_block }
   Sound { format, rate, start, frames: size / format.block_size() }
+}
+
+const max_stray_bytes = 4096
+
+// A recorder that loses power can leave more sound than its header gives. `end` is where the header
+// says that the sound and any pad byte end.
+fn check_finished(file: [u8], end: Int) fails Problem {
+  following = file.size - end
+  if following > max_stray_bytes and not starts_with_whole_chunk(file[end..]) {
+    fail :unfinished(following)
+  }
+}
+
+fn starts_with_whole_chunk(bytes: [u8]) -> Bool {
+  size = bytes.le32(4) else return false
+  bytes[..4].all(byte => byte is ' '..='~') and size <= bytes.size - 8
 }
 
 // Both searches pass the same chunks, so the one for the data went over all of the format chunk.

@@ -91,7 +91,7 @@ test "other chunks are skipped, whatever they hold, and the outer size is ignore
   expect sound_of(file) == "LLRR".bytes
 }
 
-test "the first format and the first sound count, and nothing after the sound does" {
+test "the first format and the first sound count, and nothing after the sound is played" {
   mono = chunk("fmt ", riff.format(1, 1, 24, 8000))
   expect sound_of(riff.file([mono, stereo(), chunk("data", "one"), chunk("data", "two")]))
     == "one".bytes
