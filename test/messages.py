@@ -8,6 +8,7 @@ DRUMS = b"AAaaBBbbCCccDDdd"
 
 # A run for each stage that can refuse or fail, with its recording and its exit code.
 FAILURES = [
+    (DRUMS, "-p 1 -p 2 -o mix", 2),
     (DRUMS[:-1], "-p 1 -o mix", 2),
     (b"fLaC" + DRUMS, "-p 1 -o mix", 2),
     (b"RIFF....WAVE", "-p 1 -o mix", 2),
