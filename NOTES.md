@@ -45,5 +45,5 @@
 - `--out` and `--sheet` can't be pipes. Neither may be the recording, or the other. If they only turn out to be one file once the mix is saved, as with a link to a new file, the mix is kept and the sheet is refused. That's the one refusal that changes a file, and a limit that the owner accepts. No older file is lost.
 - The mix is saved before its sheet. Ctrl-C, a crash or a failing disk between the two leaves a new mix beside an old sheet, and the run is seen to fail. Two runs that save to the same names at once can leave one's mix beside the other's sheet, and both exit with 0.
 - A printed sheet is refused if the shell has sent it to the recording or the mix, as with `>> drums.raw`. That can't undo the shell's own `>`, which empties the file first.
-- When standard error is the recording, no message is written, and the exit code is the same. If a failing disk can't say whether it is, the message is kept out of any ordinary file. If the recording's name can't be followed, as with a loop of links or a folder that's denied, the message is written.
+- When standard error is the recording, no message is written, and the exit code is the same. That includes the refusal of an option that's given twice. If a failing disk can't say whether it is, the message is kept out of any ordinary file. If the recording's name can't be followed, as with a loop of links or a folder that's denied, the message is written.
 - Ctrl-C, SIGTERM or SIGHUP stops a save and removes what it had written. `kill -9`, a second Ctrl-C or a power cut can leave that in a hidden `.NAME.….saving~` file, until the next save to that name.

@@ -99,6 +99,8 @@ Letters combine, as in `3rhx2`. A pattern has to fill a whole number of beats.
 | `--reach` | how far a cut may move, either way | 5ms |
 | `--rate` | the recording's sample rate, which is also the mix's. It's refused if a WAV's header says otherwise | a WAV's own, or else 44100 |
 
+An option that's given twice is refused, under either of its names, even with the same value.
+
 It exits with 2 if it refuses the options, the pattern or the recording, and with 3 if it can't save.
 
 ## Limits

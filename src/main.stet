@@ -63,6 +63,12 @@ claim never uses files except [io.read, io.stat, io.is_same_file, io.is_within, 
 // The ways that a run can fail. The text is the message for the user.
 type Failure = refused(Text) | write_failed(Text) | interrupted
 
+// This is a second reading of the command line. The first has to let repeats through, to learn
+// which file is the recording, so that this refusal can be kept out of it.
+fn check_no_option_is_repeated() {
+  _ = cli.read<Options>("chop", reject_repeats: true) catch e { fail Failure.refused("{e}") }
+}
+
 fn read_recording(path: Path) -> List<u8> {
   io.read(path) catch e { fail Failure.refused("{e}") }
 }
@@ -348,14 +354,17 @@ fn main() -> u8 {
   // isn't the recording, or that it can't tell.
   claim never uses Log except [cli.report, io.report]
   claim before io.report(_, _) {
-    any run(given) failed _ {
+    any cli.read<Options> returned given {
       io.is_same_file(standard_error, given.recording.path()) returned false
         or io.is_same_file(standard_error, given.recording.path()) failed _
     }
   }
 
   options = cli.read<Options>("chop") catch e { return cli.report(e) }
-  run(options) catch failure {
+  {
+    check_no_option_is_repeated()
+    run(options)
+  } catch failure {
     return match failure {
       :refused(message) => report_error(2, message, options.recording.path())
       :write_failed(message) => report_error(3, message, options.recording.path())

@@ -470,7 +470,8 @@ test "a number that's out of range is refused" with scenarios {
       "--slices-per-beat 5",
       "--reach=-1ms",
     ] {
-      expect run_command("drums -b 2 -p 1 -o mix {option}").exit_code == 2
+      beats = if option.starts_with("-b") { "" } else { "-b 2" }
+      expect run_command("drums {beats} -p 1 -o mix {option}").exit_code == 2
     }
   })
 }
