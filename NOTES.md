@@ -1,7 +1,7 @@
 # Notes
 
 ## Open questions
-- **May the count-in's last beat take up the rounding?** When a beat isn't a whole number of pairs, rounding the count-in and the pattern each by itself can make the mix a pair too long or too short, against rule 1. Rule 10 leaves the pattern as it is. So the whole mix's length is rounded once, and the count-in gets what the pattern leaves. That's less than a pair from its exact length, but the pattern may start one pair earlier or later when `--loops` or the pattern's length changes.
+None.
 
 ## Rules that must always hold
 1. The mix has exactly the number of samples that its tempo and beat count call for. A count-in's beats are among them.
@@ -20,10 +20,11 @@
 ## Other rules
 - `--beats` counts the beats of the stretch from `--from` to `--to`. The mix has as many beats as the pattern fills, times `--loops`, plus `--count-in`, at the stretch's own tempo unless `--tempo` sets another.
 - `--count-in` is from 0 to 8 beats, which play once, before the pattern. Each has a click of 400 pairs that starts on the pair nearest to its exact time, and is cut short by the next beat. A beat of under one and a half pairs may leave its click no pair at all, and the sheet still lists it.
+- The count-in's last beat takes up the rounding: the whole mix's length is rounded once, and the count-in gets what the pattern leaves. So the pattern may start a pair earlier or later with its length or `--loops`.
 - The sheet's totals, times and samples include the count-in. Its eights, its bars and the pattern's `|` checks don't.
 - The stretch's two ends aren't cuts, and never move. So if it ends 2 ms late, its last slice ends with the start of the next kick, and clicks before a rest.
-- A cut may move later than its beat. If it's quieter just after a very short hit than before it, that hit stays with the slice before. `--reach 0s` prevents that.
-- After any count-in, the mix is a loop. What spills over one of that loop's ends is heard at the other, so those ends fall exactly on the beat and not at quiet points. A player that repeats the file repeats the count-in too, and if the length had to be rounded, may hear one pair twice or skip one at the join. `--loops` has no such join.
+- A cut may move later than its beat. If it's quieter just after a hit than before it, that hit stays with the slice before. With a large `--reach`, that can be an ordinary hi-hat. `--reach 0s` prevents it.
+- After any count-in, the mix is a loop. What spills over one of that loop's ends is heard at the other, so those ends fall exactly on the beat and not at quiet points. An early first hit goes to the mix's end, even after a count-in. A player that repeats the file repeats the count-in too, and if the length had to be rounded, may hear one pair twice or skip one at the join. `--loops` has no such join.
 - At a faster `--tempo` a slice is cut short, at a quiet point. At a slower one it's followed by silence, or in reverse preceded by it.
 - A reversed stutter reverses each of its hits, so it plays the slice's start backward.
 - Speeds change only by repeating or dropping pairs. There's no filtering and there are no fades.
@@ -39,6 +40,7 @@
 - A time is seconds, or minutes and two-digit seconds under 60, with up to six decimals. It has no sign or unit, and a point needs a digit on each side. Once times are rounded to pairs, a `--to` past the end is refused, and so is a stretch with fewer pairs than slices.
 - An `--out` whose name ends in `.wav`, in any letter case, gets a 44-byte header, and is refused above 1,073,741,814 pairs, with its count-in. It's the name that was typed that counts, and not where a link leads.
 - The recording may come through a pipe. A pipe doesn't say which file it came from, so `chop <(cat drums.raw) … --out drums.raw` replaces the drums, and `2>> drums.raw` adds any message to them.
+- A file that's larger than memory stops the run, with exit code 102.
 - A pattern is refused if one of its hits would be shorter than a sample.
 - `--tempo` is from 1 to 1000, with up to three decimal places. `--beats`, `--loops` and the rate, from `--rate` or a header, go from 1 to a million.
 - Unless the recording is the very first argument, an `--out` or `--sheet` that leads to an existing ordinary file is refused, even an empty one. They're looked at once, just before the save, so a file that another program makes during the save is replaced.

@@ -109,6 +109,9 @@ It exits with 2 if it refuses the options, the pattern or the recording, and wit
 - When standard error is the recording, as with `2>> drums.raw`, a run that's refused or can't save writes no message, and keeps its exit code. But options that can't be read at all, and crashes, may still print there and damage it.
 - A WAV header that's short by 4,096 bytes or fewer goes unnoticed, and makes the tempo a little fast. Any shortfall goes unnoticed if the sound that's left out happens to begin like a whole chunk.
 - Nothing is left off the end of a WAV whose data size is 0xFFFFFFFF. Tags or a pad byte after its sound are played, or refused if they end partway through a block.
+- A large `--reach` may move a hit to the slice before.
+- If the pattern's first hit is early, its start is heard at the mix's end, even after a count-in.
+- A file that's larger than memory stops the run, with exit code 102.
 
 ## Cuts
 Each cut moves to the quietest point within `--reach`, and that includes the early end of a stutter. It never moves by more than a quarter of the piece that it's cutting. Loudness is the sum of both channels' sample sizes over 32 pairs on each side, weighted from 32 beside the cut down to 1, with silence beyond the recording's ends. A tie goes to the nearer point, and then to the earlier.
@@ -137,7 +140,8 @@ src/heard.stet has the definition of the mix that the renderer is proved against
 ## What's only tested
 - **Reading the options, the times and the pattern,** and that a run is refused only when it should be. Generated command lines are run on noise, and the saved mix is compared with a slow, separate model's.
 - **That two runs differ only by their count-in.** Generated command lines are run with and without `--count-in`, and their mixes are compared.
-- **Which files are refused.** There's a test for each kind of file and each kind of damage.
+- **Which files are refused.** There's a test for each kind of file and each kind of damage, and generated headers leave out up to 10,000 bytes of sound.
+- **That a failed run leaves the recording as it was.** The built program is made to fail at each stage, with its messages sent to the recording under each of its names.
 - **Floats.** Every halfway point is tried, and floats of every size are compared with a model that uses only integers.
 - **That a take gives the same mix and sheet as its raw samples do.** Stretches of generated WAVs are run beside a model's conversion of them. The built program is also tried against Python's wave module, with every 24-bit sample and the longest WAV mix.
 - **The count sheet.** Generated patterns are played on a recording of clicks, with and without a count-in. Each row's sound is compared with what's in the mix at that row's sample, and its time, count and bar with the tempo.
