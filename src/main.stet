@@ -19,6 +19,7 @@ type Reach = Duration where it >= 0s, "can't be negative"
 
 // Rebuilds a drum loop from a pattern, and writes the mix and a count sheet.
 // Audio is WAV, or else raw stereo, signed 16-bit little-endian.
+// To replace an old mix or sheet, name RECORDING first, before the options.
 //
 // A pattern is steps such as "1 2r 3s4 . | 1x2 4h". A step is a slice number,
 // or . for a rest, and then any of:
