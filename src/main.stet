@@ -270,8 +270,6 @@ spec fn is_known_to_hold_no_file(path: Path) -> Bool {
 }
 
 fn run(options: Options) {
-  claim before io.read(path, _) { identical(path, options.recording.path()) }
-
   // Nothing is saved or printed until it's known that it won't go to the recording.
   claim before io.save_with(path, _, _) { is_known_not_to_be_recording(path) }
   claim before io.with_stdout(_) { is_known_not_to_be_recording(standard_output) }
@@ -351,6 +349,11 @@ fn report_error(exit_code: u8, message: Str, recording: Path) -> u8 {
 }
 
 fn main() -> u8 {
+  // The recording is the only file that's read.
+  claim before io.read(path, _) {
+    any cli.read<Options> returned given { identical(path, given.recording.path()) }
+  }
+
   // Once the options are read, no message is written until the system has said that standard error
   // isn't the recording, or that it can't tell.
   claim never uses Log except [cli.report, io.report]
