@@ -5,17 +5,16 @@ None.
 
 ## Rules that must always hold
 1. The mix has exactly the number of samples that its tempo and beat count call for. A count-in's beats are among them.
-2. The last bar is as tight as the first: rounding never adds up to drift.
-3. Every slice lands on its beat, however far its cuts were moved.
-4. Left and right never trade places, in a reversal or anywhere else.
-5. Each cut uses the quietest point within its allowed distance.
-6. The count sheet says what the mix plays, and when.
-7. Our recording is never overwritten, and a run that fails never leaves half a mix.
-8. A mix and its sheet are the same, pair for pair, as if the take had first been converted and trimmed to raw. Left stays left, and no header is ever heard.
-9. A WAV mix's header gives its true rate and exact length.
-10. A count-in changes nothing that's heard after it, and no drum is heard during it.
-11. No existing file is replaced unless the recording was named first.
-12. Once its options are read, a run that's refused or can't save leaves every byte of the recording as it was.
+2. Every slice lands on its beat, however far its cuts were moved, and rounding never adds up to drift.
+3. Left and right never trade places, in a reversal, a conversion or anywhere else.
+4. Each cut uses the quietest point within its allowed distance.
+5. The count sheet says what the mix plays, and when.
+6. A count-in changes nothing that's heard after it, and no drum is heard during it.
+7. A mix and its sheet are the same, pair for pair, as if the take had first been converted and trimmed to raw. No header is ever heard.
+8. A WAV mix's header gives its true rate and exact length.
+9. Once its options are read, a run leaves every byte of the recording as it was, whether it succeeds, is refused or can't save.
+10. No existing file is replaced unless the recording was named first.
+11. A run that fails never leaves half a mix.
 
 ## Other rules
 - `--beats` counts the beats of the stretch from `--from` to `--to`. The mix has as many beats as the pattern fills, times `--loops`, plus `--count-in`, at the stretch's own tempo unless `--tempo` sets another.
