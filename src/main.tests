@@ -22,6 +22,15 @@ fn with_tool(scene: fn()) {
   })
 }
 
+fn all_files() -> Map<Text, List<u8>> { main_host().edit_disk(disk => copy disk.files) }
+
+// Expects the command to print just this message, to leave every file as it was, and to make none.
+fn expect_refusal(command: Str, exit_code: Int, message: Str) {
+  old_files = all_files()
+  expect run_command(command) == CommandResult { exit_code, stderr: "chop: {message}\n" }
+  expect all_files() == old_files
+}
+
 const reversal_sheet = """
   2 beats at 90 BPM
   0:01.333 long, 400 sample pairs at 300 Hz
@@ -272,12 +281,6 @@ test "any count sheet says what its mix plays, and when" (seed: u64) with scenar
   })
 }
 
-fn expect_refusal(command: Str, exit_code: Int, message: Str) {
-  expect run_command(command) == CommandResult { exit_code, stderr: "chop: {message}\n" }
-  expect read_file_bytes("drums") == to_bytes(ramp(400))
-  expect read_file("mix") == "old mix" and read_file("sheet") == "old sheet"
-}
-
 test "a recording that can't be used is refused" with scenarios {
   with_tool(() => {
     command = "bad -b 2 -p 1 -o mix -s sheet"
@@ -449,7 +452,6 @@ test "a mix that's too long for a WAV is refused before anything is written" wit
       2,
       "the mix has 1073741815 sample pairs, and a WAV file holds 1073741814 at most",
     )
-    expect read_file("old.wav") == "old mix"
 
     // One pair fewer is only stopped by the disk, and so is a raw mix.
     fits = "drums -b 1 -p 1 -t 21 -l 1115 --rate 337049 -o old.wav"
@@ -537,11 +539,11 @@ test "in any order of arguments, a file is replaced only if the recording is fir
   rng.shuffle(edit arguments)
   with_tool(() => {
     write_file("2", to_bytes(ramp(400)))
-    old_files = main_host().edit_disk(disk => copy disk.files)
+    old_files = all_files()
     result = run_command(arguments.join(" "))
     if arguments[0] != "2" and (out.ends_with("mix") or sheet == "sheet") {
       expect result.exit_code == 2 and result.stdout == "" and result.stderr.contains("first")
-      expect main_host().edit_disk(disk => copy disk.files) == old_files
+      expect all_files() == old_files
     } else {
       usual = run_command("2 -b 2 -p 2 -o usual")
       expect result.exit_code == 0
@@ -566,8 +568,13 @@ test "the sheet doesn't replace a new mix on a disk that ignores case" with scen
   with_tool(() => {
     main_host().edit_disk(disk => { disk.ignores_case = true })
     expect_refusal("drums -b 2 -p 1 -o DRUMS", 2, "--out would overwrite the recording")
-    expect_refusal("drums -b 2 -p '1 2' -o new -s NEW", 2, "--sheet would overwrite the mix")
-    expect read_file_bytes("new") == to_bytes(ramp(400))
+
+    // This is the one refusal that changes a file.
+    var expected_files = all_files()
+    expected_files["new"] = to_bytes(ramp(400))
+    expect run_command("drums -b 2 -p '1 2' -o new -s NEW")
+      == CommandResult { exit_code: 2, stderr: "chop: --sheet would overwrite the mix\n" }
+    expect all_files() == expected_files
   })
 }
 
@@ -645,7 +652,7 @@ test "whenever it's asked to stop, it leaves whole files and nothing else" with 
     chop.signal(signal)
     expect chop.wait_for_exit(10s) == if was_running { signal.exit_code() } else { 0 }
     expect chop.stderr() == ""
-    expect main_host().edit_disk(disk => disk.files.keys().sorted()) == ["drums", "mix", "sheet"]
+    expect all_files().keys().sorted() == ["drums", "mix", "sheet"]
 
     has_new_mix = read_file_bytes("mix") == to_bytes(ramp(400).reversed())
     expect has_new_mix or read_file("mix") == "old mix"
@@ -717,7 +724,6 @@ test "a WAV mix can be chopped again, but only at its own rate" with scenarios {
       2,
       "--rate is 44100, but the WAV file's rate is 20",
     )
-    expect read_file_bytes("other.wav") is none
   })
 }
 
@@ -796,7 +802,6 @@ test "a stretch of a 24-bit mono take" with scenarios {
       2,
       "--to is at sample pair 258, but the recording ends at 257",
     )
-    expect read_file_bytes("late.wav") is none
   })
 }
 
@@ -815,7 +820,6 @@ test "a FLAC file that's named as a WAV, and a mix of 18 minutes at a million pa
       2,
       "the mix has 1080000000 sample pairs, and a WAV file holds 1073741814 at most",
     )
-    expect read_file_bytes("mix.wav") is none and read_file_bytes("long.wav") is none
   })
 }
 
@@ -1011,15 +1015,13 @@ const in_order_sheet = """
 
 test "leaving out the mix's name doesn't replace a take" with scenarios {
   with_tool(() => {
-    first_take = riff.plain(64, letters(512))
-    write_file("take1.wav", first_take)
+    write_file("take1.wav", riff.plain(64, letters(512)))
     write_file("take2.wav", riff.plain(64, letters(256)))
     expect_refusal(
       "-b 4 -p 1 -o take1.wav take2.wav",
       2,
       "--out would overwrite \"take1.wav\". If you mean it to, name the recording first",
     )
-    expect read_file_bytes("take1.wav") == first_take
     expect run_command("-b 4 -p '1 2 3 4' -o new.wav take1.wav")
       == CommandResult { stdout: in_order_sheet }
   })
@@ -1037,7 +1039,6 @@ test "CAF and Wave64 files aren't played as raw" with scenarios {
         2,
         "the recording is {kind}, and has to be WAV or raw samples",
       )
-      expect read_file_bytes("mix.wav") is none
     }
   })
 }
@@ -1064,7 +1065,6 @@ test "a WAV with much more sound than its header gives needs --to" with scenario
       "the WAV file's header may give too little sound, as 4097 more bytes follow. "
         + "If the loop is within what it gives, say where it ends with --to",
     )
-    expect read_file_bytes("mix.wav") is none
     expect run_command("take.wav --to 2.5 -b 4 -p '1 2 3 4' -o mix.wav")
       == CommandResult { stdout: unfinished_sheet }
   })
@@ -1104,6 +1104,5 @@ test "a second pattern doesn't replace the first" with scenarios {
       2,
       "--pattern was given twice",
     )
-    expect read_file_bytes("other.wav") is none
   })
 }
