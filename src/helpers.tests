@@ -27,6 +27,9 @@ pub fn noise(frames: Size, seed: u64) -> List<Pair> {
   to_pairs(List.filled_by(frames * 4, _ => u8(rng.below(256))))
 }
 
+// This many bytes of sound, for a test in which only the length matters.
+pub fn letters(size: Size) -> List<u8> { List.filled_by(size, at => 'a' + u8(at % 26)) }
+
 pub fn clipped_sum(a: Pair, b: Pair) -> Pair {
   (i16((Int(a.0) + b.0).clamp(-32_768, 32_767)), i16((Int(a.1) + b.1).clamp(-32_768, 32_767)))
 }

@@ -9,7 +9,7 @@ import system { FakeDisk }
 import tasks
 import unix
 import ./dancer
-import ./helpers { noise, ramp, to_bytes, to_pairs }
+import ./helpers { letters, noise, ramp, to_bytes, to_pairs }
 import ./model { Request, nearest }
 import ./riff
 import ./takes
@@ -675,13 +675,6 @@ test "two runs at once leave one run's mix" with scenarios {
 
 // The rest are the owner's own examples of WAV files and stretches.
 
-fn first_drums() -> List<u8> {
-  concat([
-    "hsreltpusctapirhgwprrpmuehueqmxavycfysbjyaiptxmwznmxzsoeldbepgivnyujnqmslrsnshkvaitvwfwkrs",
-    "sdwugusijdcpupclzcneajnyndbttybmwskriqhbjacdtrbgnjtiewbkklemmoqmutvrdt",
-  ])
-}
-
 const first_sheet = """
   8 beats at 120 BPM
   0:04.000 long, 80 sample pairs at 20 Hz
@@ -714,7 +707,7 @@ const second_sheet = """
 
 test "a WAV mix can be chopped again, but only at its own rate" with scenarios {
   with_tool(() => {
-    write_file("drums.raw", first_drums())
+    write_file("drums.raw", letters(160))
     expect run_command("drums.raw -b 4 -p '1 2r 3s2 4' -l 2 --rate 20 -o Mix.WAV")
       == CommandResult { stdout: first_sheet }
     expect run_command("Mix.WAV -b 8 -p '8 1h .' -o again.raw")
@@ -725,17 +718,6 @@ test "a WAV mix can be chopped again, but only at its own rate" with scenarios {
       "--rate is 44100, but the WAV file's rate is 20",
     )
   })
-}
-
-fn stereo_sound() -> List<u8> {
-  concat([
-    "zqinuxwhjniqjrkaznskamtsuebuukolvltwixpasbvaliuojstkflfkyltijzmdyasvxejqhuzihkfvnuwddtkkvh",
-    "ozfckxugsoihzdbqgkzsfikzucztlsenjqziolunjnsnbnegaptqnrwhbxoyvxqjrkhcsjdzhbbzwqgnsbapxdfqjh",
-    "vaqrnbtdkeirpzzblhgdrdfhzizeapusmbyihitqqnbpkyabyebdbcpbwcqqpkfkclmumsjligknderawxmzcsfblo",
-    "tuzrmuzbtnblupywknwnoahgriwscznhneaklrzidowdxvqzmvdxksrdzswapehymbqcsdvmfakdadvpwjsjzcbysq",
-    "qwhdrxdrbrksfchfuhotwymiltmlrncmqhnxfnwsysvqvpeumefdpxpwqosxfeiygesqkhwryjvwntssigjaipzmgf",
-    "slhkpyenwpwtgosurapxcmzxbohhuwyvcgihgyieftwvbifbkfncxzcdcijblo",
-  ])
 }
 
 const stereo_sheet = """
@@ -756,26 +738,12 @@ test "a take with chunks on both sides of its sound" with scenarios {
     write_file("take", riff.file([
       riff.chunk("JUNK", "datax"),
       riff.chunk("fmt ", riff.format(1, 2, 16, 64)),
-      riff.chunk("data", stereo_sound()),
+      riff.chunk("data", letters(512)),
       riff.chunk("LIST", "INFO"),
     ]))
     expect run_command("take -b 4 -p '4 3r 2d 1' --rate 64 -o mix.wav")
       == CommandResult { stdout: stereo_sheet }
   })
-}
-
-fn mono_sound() -> List<u8> {
-  concat([
-    "sxvkaakknmpcgusxpmerkdicvndoqidqwlvylyojvvvuzidykvsrqdvpqlbwjvxsxfuuxuefluoddrekuxutnrjufo",
-    "pjzfwcdwfyrrsxmldiimbebpqihwyqlkmorzyclpdeisdvdsyxdfwgsnvxmxestemzgrqfsfgilzjazonmkrsjupqv",
-    "wjvpatgxuadyyvhpfquoggzqgbquodsjveeozctbalthqcprakkklwwectybwcxkzgcgnwyhpkdzbncgwfmppwcrng",
-    "upjaooywmofobxilloqltmhazgizleorgfgafsmqfuaedtfopfbamoknbwwbhmbmpahhdmpgfktdldtbzxjizozjph",
-    "riakulkcbvncstadavcafqbpbguqkgypkzplvbmjytumcjfndqmrkrvymfxxmrlflznohoywplifqxytwwmpbefwya",
-    "ocywvvdkhtzubtbooxuklacgmzdksjdocughwbeuesadhjghrqnqytkzrzgoftcbzdtadgicdomhvtdupyvwlmtvoy",
-    "djtomgdraojxucklgpycrvxlnzuctqghlbkhnocigkfxgxgxtowrnlgtnpynpsbjafdaxejqqbupbgxgipnbloxgxz",
-    "jedojnocgepyzwjmzulfnjopqrhljjaollzjxhzqaaeuqerafbagyzolzlrbpfhainkbtrzdojihvzpnxikbanbuvf",
-    "yzshexyznqykreiafbapubooqvytqnlqufjfcverdnylooizioj",
-  ])
 }
 
 const mono_sheet = """
@@ -794,7 +762,7 @@ const mono_sheet = """
 test "a stretch of a 24-bit mono take" with scenarios {
   with_tool(() => {
     format = riff.chunk("fmt ", riff.format(1, 1, 24, 100))
-    write_file("take.wav", riff.file([format, riff.chunk("data", mono_sound())]))
+    write_file("take.wav", riff.file([format, riff.chunk("data", letters(771))]))
     expect run_command("take.wav --from 0.105 --to 0:02.114 -b 4 -p '1 2 3 4' -o mix.wav")
       == CommandResult { stdout: mono_sheet }
     expect_refusal(
@@ -808,13 +776,13 @@ test "a stretch of a 24-bit mono take" with scenarios {
 test "a FLAC file that's named as a WAV, and a mix of 18 minutes at a million pairs a second"
     with scenarios {
   with_tool(() => {
-    write_file("take.wav", "fLaCqeskeqbnphostiakstrdpeizwyidnvclbqpyuogjlfummkbigbkktmrjbeni")
+    write_file("take.wav", concat(["fLaC", letters(60)]))
     expect_refusal(
       "take.wav -b 4 -p '1 2 3 4' -o mix.wav",
       2,
       "the recording is FLAC, and has to be WAV or raw samples",
     )
-    write_file("drums.raw", "ncphgxcwqdxuduaj")
+    write_file("drums.raw", letters(16))
     expect_refusal(
       "drums.raw -b 1 -p 1x18 -t 1 --rate 1000000 -o long.wav",
       2,
@@ -824,13 +792,6 @@ test "a FLAC file that's named as a WAV, and a mix of 18 minutes at a million pa
 }
 
 // And these are the owner's examples of count-ins.
-
-fn counted_drums() -> List<u8> {
-  concat([
-    "oryooqsgfzqputzfdojecrzwubtmouxtuftaqcbbghtayokosgqhujpavcouinrcwikyhqjacsydmdjmcavaggbpmw",
-    "mncsugyvikcjkanydehwdabozpfvrgoqgxyenumdmngaizsjagfmtusdbegoiaytkjmccc",
-  ])
-}
 
 const four_clicks_sheet = """
   16 beats at 120 BPM
@@ -876,7 +837,7 @@ const chopped_again_sheet = """
 
 test "four clicks before three loops make sixteen beats to chop again" with scenarios {
   with_tool(() => {
-    write_file("drums.raw", counted_drums())
+    write_file("drums.raw", letters(160))
     expect run_command("drums.raw -b 4 -p '1 2r 3s2 4' -l 3 --rate 20 --count-in 4 -o mix.raw")
       == CommandResult { stdout: four_clicks_sheet }
     expect run_command("mix.raw -b 16 -p '1 16' --rate 20 -o again.raw")
@@ -911,19 +872,12 @@ const three_clicks_sheet = """
 
 test "three clicks before half beats" with scenarios {
   with_tool(() => {
-    write_file("drums.raw", counted_drums())
+    write_file("drums.raw", letters(160))
     pattern = "1 2 3h 4r . 1 2 | 3d 4"
     expect run_command(
       "drums.raw -b 2 -p '{pattern}' -t 75 --slices-per-beat 2 --rate 20 --count-in 3 -o mix.wav"
     ) == CommandResult { stdout: three_clicks_sheet }
   })
-}
-
-fn short_drums() -> List<u8> {
-  concat([
-    "gsuhatlltoespsemfuejhthxgfxurgvmptcnbddbqihxwmintpjqfxcehpruttciggxacinohbbfjlqsecleokvxwq",
-    "sesbaplwjbatucpcxjkeccorlxbxxwezklcvpc",
-  ])
 }
 
 const eight_clicks_sheet = """
@@ -950,7 +904,7 @@ const eight_clicks_sheet = """
 
 test "a whole eight of clicks" with scenarios {
   with_tool(() => {
-    write_file("drums.raw", short_drums())
+    write_file("drums.raw", letters(128))
     expect run_command("drums.raw -b 4 -p '4r 1' -t 100 --rate 44100 --count-in 8 -o mix.wav")
       == CommandResult { stdout: eight_clicks_sheet }
   })
@@ -983,7 +937,7 @@ const no_clicks_sheet = """
 
 test "one click, none and too many" with scenarios {
   with_tool(() => {
-    write_file("drums.raw", counted_drums())
+    write_file("drums.raw", letters(160))
     expect run_command("drums.raw -b 4 -p . --rate 20 --count-in 1 -o mix.raw")
       == CommandResult { stdout: one_click_sheet }
     expect run_command("drums.raw -b 4 -p '1 2' --rate 20 --count-in 0 -o mix.raw")
@@ -997,8 +951,6 @@ test "one click, none and too many" with scenarios {
 }
 
 // And these are the owner's examples of slips, with other letters for the sound.
-
-fn letters(size: Size) -> List<u8> { List.filled_by(size, at => 'a' + u8(at % 26)) }
 
 const in_order_sheet = """
   4 beats at 120 BPM
