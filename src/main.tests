@@ -15,7 +15,7 @@ import ./riff
 import ./takes
 
 // Runs a test's commands on a machine that has a recording of 400 frames, and an earlier mix.
-fn with_tool(scene: fn()) {
+pub fn with_tool(scene: fn()) {
   scenarios.run(main, autostart: false, files: [("mix", "old mix"), ("sheet", "old sheet")], () => {
     write_file("drums", to_bytes(ramp(400)))
     scene()
@@ -25,7 +25,7 @@ fn with_tool(scene: fn()) {
 fn all_files() -> Map<Text, List<u8>> { main_host().edit_disk(disk => copy disk.files) }
 
 // Expects the command to print just this message, to leave every file as it was, and to make none.
-fn expect_refusal(command: Str, exit_code: Int, message: Str) {
+pub fn expect_refusal(command: Str, exit_code: Int, message: Str) {
   old_files = all_files()
   expect run_command(command) == CommandResult { exit_code, stderr: "chop: {message}\n" }
   expect all_files() == old_files
@@ -289,37 +289,9 @@ test "a recording that can't be used is refused" with scenarios {
       ("", "the recording has fewer sample pairs than slices"),
       ("LLRR", "the recording has fewer sample pairs than slices"),
       ("LLRRLLRRLL", "the recording ends partway through a pair of 16-bit samples"),
-      ("RIFF....WAVEfmt ", "the WAV file's sound is missing"),
-      ("RF64....WAVEds64", "the recording is RF64, and has to be WAV or raw samples"),
     ] {
       write_file("bad", contents)
       expect_refusal(command, 2, message)
-    }
-  })
-}
-
-test "no kind of WAV header is played, and samples that only resemble one are" (size: u32)
-    with scenarios {
-  // Plain, big-endian, 64-bit and broadcast 64-bit.
-  kind = each("RIFF", "RIFX", "RF64", "BW64")
-  with_tool(() => {
-    command = "sound -b 1 -p 1 -o mix -s sheet"
-    write_file("sound", concat([kind, size.le_bytes(), "WAVEfmt "]))
-    message = if kind == "RIFF" {
-      "the WAV file's sound is missing"
-    } else {
-      "the recording is {kind}, and has to be WAV or raw samples"
-    }
-
-    expect_refusal(command, 2, message)
-
-    for samples in [
-      concat([kind]),
-      concat([kind, size.le_bytes(), "LLRR"]),
-      concat(["LLRRLLRRWAVE"]),
-    ] {
-      write_file("sound", samples)
-      expect run_command(command) == CommandResult {} and read_file_bytes("mix") == samples
     }
   })
 }
@@ -354,41 +326,6 @@ test "a WAV that can't be used is refused, with the reason" with scenarios {
     expect_refusal(command, 2, "the WAV file's sound is shorter than its header says")
     write_file("bad", riff.plain(300, "LLRR"))
     expect_refusal("{command} --rate 44100", 2, "--rate is 44100, but the WAV file's rate is 300")
-  })
-}
-
-test "other kinds of sound file are refused by name" with scenarios {
-  with_tool(() => {
-    for (start, kind) in [
-      ("FORM....AIFF", "AIFF"),
-      ("FORM....AIFC", "AIFF"),
-      (".snd", "AU"),
-      ("fLaC", "FLAC"),
-      ("OggS", "Ogg"),
-      ("ID3", "MP3"),
-      ("....ftyp", "M4A"),
-    ] {
-      for contents in [start, start.pad_end(64, '.')] {
-        write_file("take.wav", contents)
-        expect_refusal(
-          "take.wav -b 1 -p 1 -o mix -s sheet",
-          2,
-          "the recording is {kind}, and has to be WAV or raw samples",
-        )
-      }
-    }
-  })
-}
-
-test "anything else is raw, whatever its name" with scenarios {
-  with_tool(() => {
-    for samples in [
-      "FORM", "FORM....8SVX", "LLRRLLRRAIFF", "flac", "LLRROggS", "ID4.", "ftypLLRR",
-    ] {
-      write_file("take.wav", samples)
-      expect run_command("take.wav -b 1 -p 1 -o mix -s sheet") == CommandResult {}
-      expect read_file("mix") == samples
-    }
   })
 }
 
@@ -451,6 +388,14 @@ test "a mix that's too long for a WAV is refused before anything is written" wit
       "drums -b 1 -p 1 -t 60 -l 32757 --count-in 8 --rate 32771 -o old.wav -s sheet",
       2,
       "the mix has 1073741815 sample pairs, and a WAV file holds 1073741814 at most",
+    )
+
+    // This is 18 minutes at a million pairs a second.
+    write_file("drums.raw", letters(16))
+    expect_refusal(
+      "drums.raw -b 1 -p 1x18 -t 1 --rate 1000000 -o long.wav",
+      2,
+      "the mix has 1080000000 sample pairs, and a WAV file holds 1073741814 at most",
     )
 
     // One pair fewer is only stopped by the disk, and so is a raw mix.
@@ -773,24 +718,6 @@ test "a stretch of a 24-bit mono take" with scenarios {
   })
 }
 
-test "a FLAC file that's named as a WAV, and a mix of 18 minutes at a million pairs a second"
-    with scenarios {
-  with_tool(() => {
-    write_file("take.wav", concat(["fLaC", letters(60)]))
-    expect_refusal(
-      "take.wav -b 4 -p '1 2 3 4' -o mix.wav",
-      2,
-      "the recording is FLAC, and has to be WAV or raw samples",
-    )
-    write_file("drums.raw", letters(16))
-    expect_refusal(
-      "drums.raw -b 1 -p 1x18 -t 1 --rate 1000000 -o long.wav",
-      2,
-      "the mix has 1080000000 sample pairs, and a WAV file holds 1073741814 at most",
-    )
-  })
-}
-
 // And these are the owner's examples of count-ins.
 
 const four_clicks_sheet = """
@@ -976,22 +903,6 @@ test "leaving out the mix's name doesn't replace a take" with scenarios {
     )
     expect run_command("-b 4 -p '1 2 3 4' -o new.wav take1.wav")
       == CommandResult { stdout: in_order_sheet }
-  })
-}
-
-test "CAF and Wave64 files aren't played as raw" with scenarios {
-  with_tool(() => {
-    for (contents, kind) in [
-      (concat(["caff", [0, 1, 0, 0], "desc", letters(52)]), "CAF"),
-      (concat(["riff", letters(20), "wave", letters(36)]), "Wave64"),
-    ] {
-      write_file("take", contents)
-      expect_refusal(
-        "take -b 4 -p '1 2 3 4' -o mix.wav",
-        2,
-        "the recording is {kind}, and has to be WAV or raw samples",
-      )
-    }
   })
 }
 
