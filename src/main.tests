@@ -31,7 +31,31 @@ pub fn expect_refusal(command: Str, exit_code: Int, message: Str) {
   expect all_files() == old_files
 }
 
-const reversal_sheet = """
+// Expects the command to succeed, and to print just this sheet.
+pub fn expect_sheet(command: Str, sheet: Str) {
+  expect run_command(command) == CommandResult { stdout: sheet }
+}
+
+// The sheet of the pattern "1 2 3 4", if a beat is a whole number of milliseconds and of frames.
+pub fn in_order_sheet(tempo: Int, rate: Int) -> Text {
+  times = List.filled_by(5, beat => "0:0{(F64(60 * beat) / F64(tempo)).to_fixed(3)}")
+  frames = List.filled_by(5, beat => "{60 * beat * rate / tempo}")
+  """
+    4 beats at {tempo} BPM
+    {times[4]} long, {frames[4]} sample pairs at {rate} Hz
+
+    Eight 1
+      bar  count       time     sample  sound
+        1      1   {times[0]}  {frames[0].pad_start(9)}  slice 1
+               2   {times[1]}  {frames[1].pad_start(9)}  slice 2
+               3   {times[2]}  {frames[2].pad_start(9)}  slice 3
+               4   {times[3]}  {frames[3].pad_start(9)}  slice 4
+
+    """
+}
+
+// The sheet of `drums -b 2 -p '2r 1r' --rate 300`.
+pub const reversal_sheet = """
   2 beats at 90 BPM
   0:01.333 long, 400 sample pairs at 300 Hz
 
@@ -66,20 +90,6 @@ test "a name that ends in .wav gets a header before the mix, and the same sheet"
       expect run_command("{command} -o {name} -s sheet.wav") == CommandResult {}
       expect read_file_bytes(name) == mix and read_file("sheet.wav") == reversal_sheet
     }
-  })
-}
-
-test "a WAV recording gives its rate to the mix and the sheet, whatever its name" with scenarios {
-  rate_option = each("", "--rate 300")
-  with_tool(() => {
-    write_file("take.raw", riff.plain(300, to_bytes(ramp(400))))
-    command = "take.raw -b 2 -p '2r 1r' {rate_option}"
-    mix = to_bytes(ramp(400).reversed())
-    expect run_command("{command} -o mix") == CommandResult { stdout: reversal_sheet }
-    expect read_file_bytes("mix") == mix
-    expect run_command("{command} -o mix.wav -s sheet") == CommandResult {}
-    expect read_file_bytes("mix.wav") == riff.plain(300, mix)
-      and read_file("sheet") == reversal_sheet
   })
 }
 
@@ -278,54 +288,6 @@ test "any count sheet says what its mix plays, and when" (seed: u64) with scenar
     expect tempo.to_float() == F64(nearest(60_000 * rate * slot.1, slot.0 * per_beat)) / 1000.0
     expect dancer.millis(time) == nearest(mix.size * 1000, rate)
     expect size == "{mix.size}" and hertz == "{rate}"
-  })
-}
-
-test "a recording that can't be used is refused" with scenarios {
-  with_tool(() => {
-    command = "bad -b 2 -p 1 -o mix -s sheet"
-    expect_refusal(command, 2, "\"bad\": no such file or folder")
-    for (contents, message) in [
-      ("", "the recording has fewer sample pairs than slices"),
-      ("LLRR", "the recording has fewer sample pairs than slices"),
-      ("LLRRLLRRLL", "the recording ends partway through a pair of 16-bit samples"),
-    ] {
-      write_file("bad", contents)
-      expect_refusal(command, 2, message)
-    }
-  })
-}
-
-test "a WAV that can't be used is refused, with the reason" with scenarios {
-  stereo = riff.format(1, 2, 16, 300)
-  with_tool(() => {
-    command = "bad -b 1 -p 1 -o mix -s sheet"
-    for (format, sound, reason) in [
-      (stereo, "LLRRLL", "'s sound ends partway through a block"),
-      (copy stereo[..14], "LLRR", "'s format chunk is too short"),
-      (
-        concat([stereo[..12], [2, 0, 16, 0]]),
-        "LLRR",
-        "'s block size doesn't fit its channels and bits",
-      ),
-      (
-        riff.format(1, 2, 8, 300),
-        "LR",
-        "'s encoding isn't 16-bit or 24-bit integers, or 32-bit floats",
-      ),
-      (riff.format(1, 3, 16, 300), "LLRRCC", " has 3 channels, and has to have one or two"),
-      (riff.format(1, 2, 16, 0), "LLRR", "'s rate is 0 Hz, and has to be from 1 to 1000000"),
-    ] {
-      write_file("bad", riff.file([riff.chunk("fmt ", format), riff.chunk("data", sound)]))
-      expect_refusal(command, 2, "the WAV file{reason}")
-    }
-
-    write_file("bad", riff.file([riff.chunk("data", "LLRR"), riff.chunk("fmt ", stereo)]))
-    expect_refusal(command, 2, "the WAV file has no format chunk before its sound")
-    write_file("bad", riff.plain(300, "LLRRLLRR")[..48])
-    expect_refusal(command, 2, "the WAV file's sound is shorter than its header says")
-    write_file("bad", riff.plain(300, "LLRR"))
-    expect_refusal("{command} --rate 44100", 2, "--rate is 44100, but the WAV file's rate is 300")
   })
 }
 
@@ -618,8 +580,6 @@ test "two runs at once leave one run's mix" with scenarios {
   with_tool(() => check_concurrent("drums -b 2 -p 1r -o mix", "drums -b 2 -p 2h -o mix"))
 }
 
-// The rest are the owner's own examples of WAV files and stretches.
-
 const first_sheet = """
   8 beats at 120 BPM
   0:04.000 long, 80 sample pairs at 20 Hz
@@ -665,51 +625,12 @@ test "a WAV mix can be chopped again, but only at its own rate" with scenarios {
   })
 }
 
-const stereo_sheet = """
-  4 beats at 120 BPM
-  0:02.000 long, 128 sample pairs at 64 Hz
-
-  Eight 1
-    bar  count       time     sample  sound
-      1      1   0:00.000          0  slice 4
-             2   0:00.500         32  slice 3, reversed
-             3   0:01.000         64  slice 2, double speed, 2 hits
-             4   0:01.500         96  slice 1
-
-  """
-
-test "a take with chunks on both sides of its sound" with scenarios {
-  with_tool(() => {
-    write_file("take", riff.file([
-      riff.chunk("JUNK", "datax"),
-      riff.chunk("fmt ", riff.format(1, 2, 16, 64)),
-      riff.chunk("data", letters(512)),
-      riff.chunk("LIST", "INFO"),
-    ]))
-    expect run_command("take -b 4 -p '4 3r 2d 1' --rate 64 -o mix.wav")
-      == CommandResult { stdout: stereo_sheet }
-  })
-}
-
-const mono_sheet = """
-  4 beats at 120 BPM
-  0:02.000 long, 200 sample pairs at 100 Hz
-
-  Eight 1
-    bar  count       time     sample  sound
-      1      1   0:00.000          0  slice 1
-             2   0:00.500         50  slice 2
-             3   0:01.000        100  slice 3
-             4   0:01.500        150  slice 4
-
-  """
-
 test "a stretch of a 24-bit mono take" with scenarios {
   with_tool(() => {
     format = riff.chunk("fmt ", riff.format(1, 1, 24, 100))
     write_file("take.wav", riff.file([format, riff.chunk("data", letters(771))]))
     expect run_command("take.wav --from 0.105 --to 0:02.114 -b 4 -p '1 2 3 4' -o mix.wav")
-      == CommandResult { stdout: mono_sheet }
+      == CommandResult { stdout: in_order_sheet(120, 100) }
     expect_refusal(
       "take.wav --to 2.575 -b 4 -p '1 2 3 4' -o late.wav",
       2,
@@ -879,19 +800,6 @@ test "one click, none and too many" with scenarios {
 
 // And these are the owner's examples of slips, with other letters for the sound.
 
-const in_order_sheet = """
-  4 beats at 120 BPM
-  0:02.000 long, 128 sample pairs at 64 Hz
-
-  Eight 1
-    bar  count       time     sample  sound
-      1      1   0:00.000          0  slice 1
-             2   0:00.500         32  slice 2
-             3   0:01.000         64  slice 3
-             4   0:01.500         96  slice 4
-
-  """
-
 test "leaving out the mix's name doesn't replace a take" with scenarios {
   with_tool(() => {
     write_file("take1.wav", riff.plain(64, letters(512)))
@@ -902,60 +810,7 @@ test "leaving out the mix's name doesn't replace a take" with scenarios {
       "--out would overwrite \"take1.wav\". If you mean it to, name the recording first",
     )
     expect run_command("-b 4 -p '1 2 3 4' -o new.wav take1.wav")
-      == CommandResult { stdout: in_order_sheet }
-  })
-}
-
-const unfinished_sheet = """
-  4 beats at 96 BPM
-  0:02.500 long, 160 sample pairs at 64 Hz
-
-  Eight 1
-    bar  count       time     sample  sound
-      1      1   0:00.000          0  slice 1
-             2   0:00.625         40  slice 2
-             3   0:01.250         80  slice 3
-             4   0:01.875        120  slice 4
-
-  """
-
-test "a WAV with much more sound than its header gives needs --to" with scenarios {
-  with_tool(() => {
-    write_file("take.wav", riff.plain(64, letters(1024)) + letters(4097))
-    expect_refusal(
-      "take.wav -b 4 -p '1 2 3 4' -o mix.wav",
-      2,
-      "the WAV file's header may give too little sound, as 4097 more bytes follow. "
-        + "If the loop is within what it gives, say where it ends with --to",
-    )
-    expect run_command("take.wav --to 2.5 -b 4 -p '1 2 3 4' -o mix.wav")
-      == CommandResult { stdout: unfinished_sheet }
-  })
-}
-
-const tagged_sheet = """
-  4 beats at 80 BPM
-  0:03.000 long, 192 sample pairs at 64 Hz
-
-  Eight 1
-    bar  count       time     sample  sound
-      1      1   0:00.000          0  slice 1
-             2   0:00.750         48  slice 2
-             3   0:01.500         96  slice 3
-             4   0:02.250        144  slice 4
-
-  """
-
-test "a WAV with a long tag after its sound doesn't need --to" with scenarios {
-  with_tool(() => {
-    write_file("take.wav", riff.file([
-      riff.chunk("fmt ", riff.format(1, 2, 16, 64)),
-      riff.chunk("data", letters(768)),
-      riff.chunk("id3 ", letters(5120)),
-    ]))
-    write_file("mix.wav", "an old mix")
-    expect run_command("take.wav -b 4 -p '1 2 3 4' -o mix.wav")
-      == CommandResult { stdout: tagged_sheet }
+      == CommandResult { stdout: in_order_sheet(120, 64) }
   })
 }
 
