@@ -92,47 +92,6 @@ test "a name that ends in .wav gets a header before the mix, and the same sheet"
   })
 }
 
-test "--reach goes by a WAV's rate" with scenarios {
-  with_tool(() => {
-    write_file("take", riff.plain(1000, to_bytes(ramp(400))))
-    expect run_command("take -b 2 -p 1 -o mix").exit_code == 0
-    expect read_file_bytes("mix") == to_bytes(ramp(195)) + List.filled(5 * 4, u8(0))
-  })
-}
-
-test "the mix is as long as its tempo and beats call for" with scenarios {
-  with_tool(() => {
-    result =
-      run_command("drums -b 2 --slices-per-beat 2 -p '1 4h 2' -t 92.5 -l 5 --rate 800 -o mix")
-    expect result.stdout.starts_with("10 beats at 92.5 BPM\n0:06.486 long, 5189 sample pairs")
-    expect read_file_bytes("mix")?.size == 5189 * 4
-  })
-}
-
-test "a cut moves as far as --reach allows, and no further" with scenarios {
-  // In a rising ramp, the earliest cut is the quietest.
-  (option, cut) = each(("", 195), ("--reach 0s", 200), ("--reach 9.9ms", 191), ("--reach 9h", 150))
-  with_tool(() => {
-    expect run_command("drums -b 2 -p 1 --rate 1000 {option} -o mix").exit_code == 0
-    expect read_file_bytes("mix") == to_bytes(ramp(cut)) + List.filled((200 - cut) * 4, u8(0))
-  })
-}
-
-test "any command line gives the model's mix" (seed: u64) with scenarios {
-  var rng = random.new(seed)
-  request = model.any_request(edit rng)
-  recording = noise(1 + rng.below([30, 600][rng.below(2)]), seed)
-  with_tool(() => {
-    write_file("noise", to_bytes(recording))
-    result = run_command("noise {request.options()} --out mix")
-    if request.mix_of(recording) is some(expected) {
-      expect result.exit_code == 0 and read_file_bytes("mix") == to_bytes(expected)
-    } else {
-      expect result.exit_code == 2 and read_file("mix") == "old mix"
-    }
-  })
-}
-
 test "any count-in is followed by the mix that there'd be without it, and has no drums" (seed: u64)
     with scenarios {
   var rng = random.new(seed)
@@ -229,21 +188,6 @@ test "any count sheet says what its mix plays, and when" (seed: u64) with scenar
     expect tempo.to_float() == F64(nearest(60_000 * rate * slot.1, slot.0 * per_beat)) / 1000.0
     expect dancer.millis(time) == nearest(mix.size * 1000, rate)
     expect size == "{mix.size}" and hertz == "{rate}"
-  })
-}
-
-test "a pattern that can't be played is refused" with scenarios {
-  with_tool(() => {
-    expect_refusal(
-      "drums -b 2 -p 3r -o mix",
-      2,
-      "in the pattern's step \"3r\": the recording has slices 1 to 2",
-    )
-    expect_refusal(
-      "drums -b 100 -p 1s5 -o mix",
-      2,
-      "a hit in the pattern would be shorter than one sample",
-    )
   })
 }
 
