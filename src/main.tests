@@ -1,6 +1,5 @@
 // These tests run the real main on a simulated machine.
 import file_details
-import random
 import server/scenarios {
   CommandResult, check_all_or_nothing, check_concurrent, main_host, read_file, read_file_bytes,
   power_loss, remove_file, run_command, set_disk_fault, start_command, write_file,
@@ -9,7 +8,6 @@ import system { FakeDisk }
 import tasks
 import unix
 import ./helpers { letters, noise, ramp, to_bytes, to_pairs }
-import ./riff
 
 // Runs a test's commands on a machine that has a recording of 400 frames, and an earlier mix.
 pub fn with_tool(scene: fn()) {
@@ -19,7 +17,7 @@ pub fn with_tool(scene: fn()) {
   })
 }
 
-fn all_files() -> Map<Text, List<u8>> { main_host().edit_disk(disk => copy disk.files) }
+pub fn all_files() -> Map<Text, List<u8>> { main_host().edit_disk(disk => copy disk.files) }
 
 // Expects the command to print just this message, to leave every file as it was, and to make none.
 pub fn expect_refusal(command: Str, exit_code: Int, message: Str) {
@@ -71,69 +69,6 @@ test "it saves the mix, and prints or saves the sheet" with scenarios {
     expect run_command("{command} --sheet sheet") == CommandResult {}
     expect read_file("sheet") == reversal_sheet
     expect run_command("--help").stdout.contains("stutter")
-  })
-}
-
-test "no output overwrites the recording or the other output" with scenarios {
-  with_tool(() => {
-    expect_refusal("drums -b 2 -p 1 -o ./drums", 2, "--out would overwrite the recording")
-    expect_refusal("drums -b 2 -p 1 -o mix -s drums", 2, "--sheet would overwrite the recording")
-    expect_refusal("drums -b 2 -p 1 -o new -s ./new", 2, "--sheet would overwrite the mix")
-  })
-}
-
-test "in any order of arguments, a file is replaced only if the recording is first" (seed: u64)
-    with scenarios {
-  var rng = random.new(seed)
-  out = ["mix", "./mix", "new", "/dev/null"][rng.below(4)]
-  sheet = ["sheet", "new.txt", ""][rng.below(3)]
-
-  // The recording's name is also the value of two options.
-  var arguments: List<Text> = ["2", "-b 2", "-p 2"]
-  arguments.push("{["-o ", "-o", "--out ", "--out="][rng.below(4)]}{out}")
-  if sheet != "" {
-    arguments.push("{["-s ", "-s", "--sheet ", "--sheet="][rng.below(4)]}{sheet}")
-  }
-
-  rng.shuffle(edit arguments)
-  with_tool(() => {
-    write_file("2", to_bytes(ramp(400)))
-    old_files = all_files()
-    result = run_command(arguments.join(" "))
-    if arguments[0] != "2" and (out.ends_with("mix") or sheet == "sheet") {
-      expect result.exit_code == 2 and result.stdout == "" and result.stderr.contains("first")
-      expect all_files() == old_files
-    } else {
-      usual = run_command("2 -b 2 -p 2 -o usual")
-      expect result.exit_code == 0
-      expect out == "/dev/null" or read_file_bytes(out) == read_file_bytes("usual")
-      expect if sheet == "" { result == usual } else { read_file(sheet) == usual.stdout }
-    }
-  })
-}
-
-test "an option that's spelled like the recording doesn't put it first" with scenarios {
-  with_tool(() => {
-    write_file("-omix", "LLRR")
-    expect_refusal(
-      "-omix -b 1 -p 1 -- -omix",
-      2,
-      "--out would overwrite \"mix\". If you mean it to, name the recording first",
-    )
-  })
-}
-
-test "the sheet doesn't replace a new mix on a disk that ignores case" with scenarios {
-  with_tool(() => {
-    main_host().edit_disk(disk => { disk.ignores_case = true })
-    expect_refusal("drums -b 2 -p 1 -o DRUMS", 2, "--out would overwrite the recording")
-
-    // This is the one refusal that changes a file.
-    var expected_files = all_files()
-    expected_files["new"] = to_bytes(ramp(400))
-    expect run_command("drums -b 2 -p '1 2' -o new -s NEW")
-      == CommandResult { exit_code: 2, stderr: "chop: --sheet would overwrite the mix\n" }
-    expect all_files() == expected_files
   })
 }
 
@@ -230,20 +165,4 @@ test "a disk with room for the sheet but not the mix leaves both files alone" wi
 
 test "two runs at once leave one run's mix" with scenarios {
   with_tool(() => check_concurrent("drums -b 2 -p 1r -o mix", "drums -b 2 -p 2h -o mix"))
-}
-
-// And these are the owner's examples of slips, with other letters for the sound.
-
-test "leaving out the mix's name doesn't replace a take" with scenarios {
-  with_tool(() => {
-    write_file("take1.wav", riff.plain(64, letters(512)))
-    write_file("take2.wav", riff.plain(64, letters(256)))
-    expect_refusal(
-      "-b 4 -p 1 -o take1.wav take2.wav",
-      2,
-      "--out would overwrite \"take1.wav\". If you mean it to, name the recording first",
-    )
-    expect run_command("-b 4 -p '1 2 3 4' -o new.wav take1.wav")
-      == CommandResult { stdout: in_order_sheet(120, 64) }
-  })
 }
