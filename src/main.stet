@@ -4,58 +4,13 @@ import io
 import sockets
 import system
 import tasks
-import ./audio { frame_count }
-import ./clip { Source }
-import ./count_in { CountIn }
-import ./decode { Recording }
-import ./grid { Count, Rate, SlicesPerBeat, Tempo }
+import ./decode
+import ./grid { Rate }
 import ./mix { Mix }
-import ./pattern
-import ./position { Position }
+import ./options { Options }
+import ./plan
 import ./sheet
 import ./wav
-
-type Reach = Duration where it >= 0s, "can't be negative"
-
-// Rebuilds a drum loop from a pattern, and writes the mix and a count sheet.
-// Audio is WAV, or else raw stereo, signed 16-bit little-endian.
-// To replace an old mix or sheet, name RECORDING first, before the options.
-//
-// A pattern is steps such as "1 2r 3s4 . | 1x2 4h". A step is a slice number,
-// or . for a rest, and then any of:
-// - r to reverse it
-// - h for half speed, over two slots
-// - d for double speed, played twice
-// - sN to stutter N times within the step
-// - xN to repeat the step N times
-//
-data Options {
-  recording: cli.File,
-  beats: Count,  // how many beats the recording has, from --from to --to
-  pattern: Text,  // which slices to play, and how
-  out: cli.File,  // where to save the mix, as WAV if the name ends in .wav
-  sheet: cli.File?,  // where to save the count sheet, in place of printing it
-  from: Position?,  // where the loop starts in the recording, as 62.5 or 1:02.5
-  to: Position?,  // where it ends, also counted from the recording's start
-  loops: Count = 1,  // how many times to play the pattern
-  count_in: count_in.Beats = 0,  // how many beats of clicks to start with
-  tempo: Tempo?,  // the mix's beats a minute, if not the recording's
-  slices_per_beat: SlicesPerBeat = 1,  // how finely to slice the recording
-  reach: Reach = 5ms,  // how far a cut may move to find a quiet point
-  rate: Rate?,  // sample pairs a second: a WAV's own, or else 44100 by default
-}
-
-Options is cli.Cli {
-  recording as "RECORDING",
-  beats as "-b --beats N",
-  pattern as "-p --pattern STEPS",
-  out as "-o --out FILE",
-  sheet as "-s --sheet FILE",
-  from as "--from TIME",
-  to as "--to TIME",
-  loops as "-l --loops N",
-  tempo as "-t --tempo BPM"
-}
 
 // It can only change a file by a save, which replaces all of it or nothing, or by printing to it.
 // Only `io.read` sees what's in one.
@@ -72,90 +27,6 @@ fn check_no_option_is_repeated() {
 
 fn read_recording(path: Path) -> List<u8> {
   io.read(path) catch e { fail Failure.refused("{e}") }
-}
-
-// Whether `frames` is how long that many beats last, to within half a frame. They go at --tempo, or
-// without it at the recording's own.
-spec fn is_length_of(frames: Int, beats: Int, recording: Recording, options: Options) -> Bool {
-  (numerator, denominator) = match options.tempo {
-    some(tempo) => (beats * 60 * recording.rate * 1000, Int(tempo.units))
-    none => (beats * frame_count(recording.samples), Int(options.beats))
-  }
-
-  2 * (frames * denominator - numerator).abs() <= denominator
-}
-
-fn plan(recording: Recording, options: Options) -> Mix {
-  spec slices = options.beats * options.slices_per_beat
-
-  // The mix plays the count-in once and the pattern --loops times, and is as long as all those
-  // beats take.
-  claim if succeeds
-      and pattern.parse(options.pattern, slices, options.slices_per_beat) returns steps {
-    beats = pattern.slots_filled(steps) / options.slices_per_beat * options.loops
-    result.cues.map(cue => cue.step) == mix.written_out(steps)
-      and result.pattern_slots * result.loops == beats * options.slices_per_beat
-      and result.count_in
-        == CountIn { beats: options.count_in, slots_per_beat: options.slices_per_beat }
-      and is_length_of(result.length(), options.count_in + beats, recording, options)
-      and is_length_of(result.length() - result.pattern_start(), beats, recording, options)
-  }
-
-  // No beat drifts, however late in the count-in or the pattern it is.
-  claim if succeeds {
-    every beat: u32 {
-      is_length_of(
-        result.grid.nearest_frame(beat * options.slices_per_beat, 1),
-        beat,
-        recording,
-        options,
-      )
-    }
-  }
-
-  // The recording is sliced as asked, and a cut may move by all the whole frames in --reach.
-  claim if succeeds {
-    result.source.recording == recording.samples
-      and result.source.grid.slots == slices
-      and result.source.reach
-        == min(options.reach.micros() * recording.rate / 1_000_000, frame_count(recording.samples))
-  }
-
-  (frames, rate) = (frame_count(recording.samples), recording.rate)
-  if frames < options.beats * options.slices_per_beat {
-    is_whole = options.from is none and options.to is none
-    what = if is_whole { "the recording" } else { "the stretch from --from to --to" }
-    fail Failure.refused("{what} has fewer sample pairs than slices")
-  }
-
-  own_grid = grid.of_recording(frames, options.beats, options.slices_per_beat)
-  mix_grid =
-    options.tempo.map(tempo => grid.of_tempo(tempo, rate, options.slices_per_beat)) else own_grid
-
-  // This rounds down, so that no cut moves further than was asked.
-  reach = Int(min(i128(options.reach.micros()) * rate / 1_000_000, frames))
-  steps = pattern.parse(options.pattern, own_grid.slots, options.slices_per_beat) catch e {
-    fail Failure.refused(e.text())
-  }
-
-  source = Source { recording: recording.samples, grid: own_grid, reach }
-  clicks = CountIn { beats: options.count_in, slots_per_beat: options.slices_per_beat }
-  Mix.new(source, steps, mix_grid, options.loops).after_count_in(clicks) catch e {
-    fail Failure.refused(e.text())
-  }
-}
-
-// Returns what goes before the mix in a file of this name.
-fn header_for(name: Str, mix: Mix, rate: Rate) -> List<u8> {
-  // Only a WAV is refused, and only if it can't hold the mix.
-  claim fails == (name.ends_with_no_case_ascii(".wav") and mix.length() > 1_073_741_814)
-
-  if not name.ends_with_no_case_ascii(".wav") { return [] }
-  frames = wav.Length.of(mix.frames()) else fail Failure.refused(
-    "the mix has {mix.frames()} sample pairs, and a WAV file holds {wav.max_frames} at most"
-  )
-
-  wav.header(rate, frames)
 }
 
 // An argument that starts with a dash is an option, even if the recording has the same name.
@@ -282,7 +153,7 @@ fn run(options: Options) {
   }
 
   // What's chopped is just the stretch that was asked for, as raw stereo.
-  claim before plan(planned, _) {
+  claim before plan.mix_for(planned, _) {
     any read_recording(_) returned contents {
       decode.is_stretch_of(planned, contents, options.rate, options.from, options.to)
     }
@@ -290,13 +161,13 @@ fn run(options: Options) {
 
   // What's saved is the mix that was planned from it.
   claim before save_mix(_, saved_mix, _) {
-    any plan(_, _) returned planned_mix { identical(saved_mix, planned_mix) }
+    any plan.mix_for(_, _) returned planned_mix { identical(saved_mix, planned_mix) }
   }
 
   // A WAV's header has the recording's rate and the mix's exact length. A raw mix has no header.
   claim before save_mix(saved_header, saved_mix, _) {
     if options.out.text().ends_with_no_case_ascii(".wav") {
-      any plan(planned, _) returned _ {
+      any plan.mix_for(planned, _) returned _ {
         wav.is_header(saved_header, planned.rate, saved_mix.length())
       }
     } else {
@@ -309,8 +180,11 @@ fn run(options: Options) {
     fail Failure.refused(e.text())
   }
 
-  mix = plan(recording, options)
-  header = header_for(options.out.text(), mix, recording.rate)
+  mix = plan.mix_for(recording, options) catch e { fail Failure.refused(e.text()) }
+  header = plan.header_for(options.out.text(), mix, recording.rate) catch e {
+    fail Failure.refused(e.text())
+  }
+
   out = options.out.path()
   sheet_path = options.sheet?.path()
   {
