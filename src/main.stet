@@ -1,4 +1,6 @@
 // The command itself: it reads the arguments and the recording, and saves the mix and its sheet.
+part overwrites
+
 import cli
 import io
 import sockets
@@ -29,53 +31,6 @@ fn read_recording(path: Path) -> List<u8> {
   io.read(path) catch e { fail Failure.refused("{e}") }
 }
 
-// An argument that starts with a dash is an option, even if the recording has the same name.
-fn is_first_argument(recording: cli.File) -> Bool {
-  Env.args() is [first, ..] and recording.text() == first and not first.starts_with("-")
-}
-
-// A take can't be told from an old mix, and `-o take*.wav` gives one take as --out and the next as
-// the recording.
-fn check_replaces_nothing(option: Str, path: Path) {
-  if io.stat(path)?.kind == :file {
-    fail Failure.refused(
-      "{option} would overwrite \"{path}\". If you mean it to, name the recording first"
-    )
-  }
-}
-
-fn check_paths(recording: Path, out: Path, sheet_path: Path?) {
-  if io.is_same_file(out, recording) { fail Failure.refused("--out would overwrite the recording") }
-  path = sheet_path else return check_standard_output(recording, out)
-  if io.is_same_file(path, recording) {
-    fail Failure.refused("--sheet would overwrite the recording")
-  }
-
-  check_sheet_is_not_mix(path, out)
-}
-
-fn check_sheet_is_not_mix(sheet_path: Path, out: Path) {
-  // `is_within` also compares names that don't exist yet.
-  if io.is_same_file(sheet_path, out) or io.is_within(sheet_path, out) {
-    fail Failure.refused("--sheet would overwrite the mix")
-  }
-}
-
-const standard_output: Path = "/dev/stdout"
-const standard_error: Path = "/dev/stderr"
-
-// A shell can send the printed sheet to any file.
-fn check_standard_output(recording: Path, out: Path) {
-  if io.is_same_file(standard_output, recording) {
-    fail Failure.refused("the printed sheet would overwrite the recording")
-  }
-
-  // A device such as /dev/null can take both.
-  if io.is_same_file(standard_output, out) and io.stat(out)?.kind == :file {
-    fail Failure.refused("the printed sheet would overwrite the mix")
-  }
-}
-
 // A signal is only noticed at a wait, and writing has none of its own.
 fn add_unless_interrupted(bytes: [u8], add: fn([u8]) fails io.Error) {
   if not tasks.yield_now() { fail Failure.interrupted }
@@ -99,7 +54,7 @@ fn save(header: [u8], mix: Mix, rate: Rate, options: Options, out: Path, sheet_p
 
     // Two names may only turn out to be one file once it exists, as when one is a link to the
     // other, or the disk ignores case.
-    check_sheet_is_not_mix(path, out)
+    check_saved_sheet_is_not_mix(path, out)
   })
 }
 
@@ -188,12 +143,7 @@ fn run(options: Options) {
   out = options.out.path()
   sheet_path = options.sheet?.path()
   {
-    if not is_first_argument(options.recording) {
-      check_replaces_nothing("--out", out)
-      if sheet_path is some(path) { check_replaces_nothing("--sheet", path) }
-    }
-
-    check_paths(options.recording.path(), out, sheet_path)
+    check_overwrites(options)
     save_until_signal(header, mix, recording.rate, options, out, sheet_path)
     if sheet_path is none {
       io.with_stdout(add => sheet.write(mix, recording.rate, options.slices_per_beat, add))
@@ -201,17 +151,6 @@ fn run(options: Options) {
   } catch io.Error(e) {
     if e.reason is :canceled { fail Failure.interrupted }
     fail Failure.write_failed("{e}")
-  }
-}
-
-// A shell can send messages to any file.
-fn may_be_standard_error(recording: Path) -> Bool {
-  io.is_same_file(standard_error, recording) catch e {
-    // A name that can't be followed leads to no recording, and the user needs to hear of that.
-    if e.reason is :denied | :invalid { return false }
-
-    // When the disk is failing, any ordinary file might be the recording.
-    (io.stat(standard_error)?.kind == :file) catch _ { true }
   }
 }
 

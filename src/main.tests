@@ -1,7 +1,5 @@
 // Runs the real main on a simulated machine. The tests in src/rules/ use these helpers, and have a
 // file for each group of rules.
-import file_details
-import system { FakeDisk }
 import server/scenarios {
   CommandResult, main_host, read_file, read_file_bytes, run_command, write_file,
 }
@@ -68,21 +66,4 @@ test "it saves the mix, and prints or saves the sheet" with scenarios {
     expect read_file("sheet") == reversal_sheet
     expect run_command("--help").stdout.contains("stutter")
   })
-}
-
-// test/messages.py has the cases in which the system can say where messages go.
-test "on a failing disk, a message is kept out of any ordinary file"
-    with Fs, Disk, FileInfo, FileControl = FakeDisk.new() {
-  Fs.files["log"] = []
-  is_file = each(false, true)
-  target: Path = if is_file { "/here/log" } else { "/dev/null" }
-  file_details.make_symlink(target, standard_error)
-  expect not may_be_standard_error("drums")
-
-  FileInfo.stat.answer_next(:failed(:other))
-  expect may_be_standard_error("drums") == is_file
-
-  // This time it can't even say whether standard error is a file.
-  for _ in 0..2 { FileInfo.stat.answer_next(:failed(:other)) }
-  expect may_be_standard_error("drums")
 }
