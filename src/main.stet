@@ -1,5 +1,5 @@
 // The command itself: it reads the arguments and the recording, and saves the mix and its sheet.
-part overwrites
+part overwrites, saves
 
 import cli
 import io
@@ -7,10 +7,9 @@ import sockets
 import system
 import tasks
 import ./decode
-import ./grid { Rate }
 import ./mix { Mix }
 import ./options { Options }
-import ./plan
+import ./plan { Plan }
 import ./sheet
 import ./wav
 
@@ -29,56 +28,6 @@ fn check_no_option_is_repeated() {
 
 fn read_recording(path: Path) -> List<u8> {
   io.read(path) catch e { fail Failure.refused("{e}") }
-}
-
-// A signal is only noticed at a wait, and writing has none of its own.
-fn add_unless_interrupted(bytes: [u8], add: fn([u8]) fails io.Error) {
-  if not tasks.yield_now() { fail Failure.interrupted }
-  add(bytes)
-}
-
-fn save_mix(header: [u8], mix: Mix, out: Path) {
-  io.save_with(out, add => {
-    add(header)
-    mix.write(chunk => add_unless_interrupted(chunk, add))
-  })
-}
-
-fn save(header: [u8], mix: Mix, rate: Rate, options: Options, out: Path, sheet_path: Path?) {
-  path = sheet_path else return save_mix(header, mix, out)
-
-  // One save is inside the other, so that a mistake in either path leaves both files alone.
-  io.save_with(path, add => {
-    sheet.write(mix, rate, options.slices_per_beat, row => add_unless_interrupted(row, add))
-    save_mix(header, mix, out)
-
-    // Two names may only turn out to be one file once it exists, as when one is a link to the
-    // other, or the disk ignores case.
-    check_saved_sheet_is_not_mix(path, out)
-  })
-}
-
-// How long a stopped save has to clean up. A sync of a long mix to a slow disk has to finish first.
-const grace = 1m
-
-// Ctrl-C cancels the saves, so that they remove their unfinished files before it ends the program.
-fn save_until_signal(
-  header: [u8],
-  mix: Mix,
-  rate: Rate,
-  options: Options,
-  out: Path,
-  sheet_path: Path?,
-) {
-  (_, signal) = sockets.until_signal(
-    [:int, :term, :hup],
-    grace,
-    () => save(header, mix, rate, options, out, sheet_path),
-  )
-  if signal is some(received) {
-    Signals.exit_with_signal(received)
-    fail Failure.interrupted
-  }
 }
 
 spec fn is_known_not_to_be_recording(path: Path) -> Bool {
@@ -135,18 +84,12 @@ fn run(options: Options) {
     fail Failure.refused(e.text())
   }
 
-  mix = plan.mix_for(recording, options) catch e { fail Failure.refused(e.text()) }
-  header = plan.header_for(options.out.text(), mix, recording.rate) catch e {
-    fail Failure.refused(e.text())
-  }
-
-  out = options.out.path()
-  sheet_path = options.sheet?.path()
+  plan = Plan.new(recording, options) catch e { fail Failure.refused(e.text()) }
   {
     check_overwrites(options)
-    save_until_signal(header, mix, recording.rate, options, out, sheet_path)
-    if sheet_path is none {
-      io.with_stdout(add => sheet.write(mix, recording.rate, options.slices_per_beat, add))
+    save_until_signal(plan, options)
+    if options.sheet is none {
+      io.with_stdout(add => sheet.write(plan.mix, plan.rate, options.slices_per_beat, add))
     }
   } catch io.Error(e) {
     if e.reason is :canceled { fail Failure.interrupted }

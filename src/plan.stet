@@ -9,6 +9,9 @@ import ./options { Options }
 import ./pattern
 import ./wav
 
+// All that a run writes comes from this. A raw mix has an empty header.
+pub data Plan { header: List<u8>, mix: Mix, rate: Rate }
+
 pub type Refusal =
   | short_recording
   | short_stretch
@@ -29,6 +32,12 @@ Refusal is Shown {
   }
 }
 
+pub fn Plan.new(recording: Recording, options: Options) -> Plan {
+  mix = mix_for(recording, options)
+  header = header_for(options.out.text(), mix, recording.rate)
+  Plan { header, mix, rate: recording.rate }
+}
+
 // Whether `frames` is how long that many beats last, to within half a frame. They go at --tempo, or
 // without it at the recording's own.
 spec fn is_length_of(frames: Int, beats: Int, recording: Recording, options: Options) -> Bool {
@@ -40,7 +49,7 @@ spec fn is_length_of(frames: Int, beats: Int, recording: Recording, options: Opt
   2 * (frames * denominator - numerator).abs() <= denominator
 }
 
-pub fn mix_for(recording: Recording, options: Options) -> Mix fails Refusal {
+fn mix_for(recording: Recording, options: Options) -> Mix fails Refusal {
   spec slices = options.beats * options.slices_per_beat
 
   // The mix plays the count-in once and the pattern --loops times, and is as long as all those
@@ -100,7 +109,7 @@ pub fn mix_for(recording: Recording, options: Options) -> Mix fails Refusal {
 }
 
 // Returns what goes before the mix in a file of this name.
-pub fn header_for(name: Str, mix: Mix, rate: Rate) -> List<u8> fails Refusal {
+fn header_for(name: Str, mix: Mix, rate: Rate) -> List<u8> fails Refusal {
   // Only a WAV is refused, and only if it can't hold the mix.
   claim fails == (name.ends_with_no_case_ascii(".wav") and mix.length() > 1_073_741_814)
 
