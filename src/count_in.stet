@@ -4,32 +4,24 @@ import ./grid { Grid, SlicesPerBeat }
 
 pub type Beats = Int where 0 <= it <= 8
 
-// A click on each of this many beats, from the grid's start on.
-pub data CountIn { beats: Beats = 0, slots_per_beat: SlicesPerBeat = 1 }
-
 // A click is a square wave, which is the same at any rate.
 const click_frames = 400
 const half_wave_frames = 20
 const click_level: i16 = 16_000
 
-pub fn CountIn.slots(self) -> Int { @beats * @slots_per_beat }
-
 // Returns the frame at which a beat's click begins, counting beats from 0.
-pub fn CountIn.click_frame(self, grid: Grid, beat: Int) -> Int {
-  grid.frame_at(beat * @slots_per_beat)
+pub fn click_frame(grid: Grid, slices_per_beat: SlicesPerBeat, beat: Int) -> Int {
+  grid.frame_at(beat * slices_per_beat)
 }
 
-// The count-in's frame `at`, for claims. It belongs to the last beat that has begun by then.
-pub spec fn CountIn.heard(self, grid: Grid, at: Int) -> (Int, Int) {
-  last_click_heard(grid, @slots_per_beat, @beats, at)
-}
-
-spec fn last_click_heard(grid: Grid, slots_per_beat: Int, beats: Int, at: Int) -> (Int, Int) {
+// Frame `at` of a count-in of this many beats, for claims. It belongs to the last beat that has
+// begun by then.
+pub spec fn heard(grid: Grid, slices_per_beat: Int, beats: Int, at: Int) -> (Int, Int) {
   claim result == (0, 0) or result == (16_000, 16_000) or result == (-16_000, -16_000)
 
   if beats <= 0 { return (0, 0) }
-  first = grid.nearest_frame((beats - 1) * slots_per_beat, 1)
-  if at < first { last_click_heard(grid, slots_per_beat, beats - 1, at) } else { click(at - first) }
+  first = grid.nearest_frame((beats - 1) * slices_per_beat, 1)
+  if at < first { heard(grid, slices_per_beat, beats - 1, at) } else { click(at - first) }
 }
 
 // What's heard this many frames into a beat. This is README.md's rule, with its own numbers.
@@ -37,27 +29,35 @@ spec fn click(at: Int) -> (Int, Int) {
   if at >= 400 { (0, 0) } else if at % 40 < 20 { (16_000, 16_000) } else { (-16_000, -16_000) }
 }
 
-// Fills `out` with the count-in from frame `start` on.
-pub fn CountIn.render(self, grid: Grid, start: Size, edit out: [u8]) {
-  claim every at in 0..frame_count(out) { audio.pair(out, at) == @heard(grid, start + at) }
+// Fills `out` with a count-in of this many beats, from its frame `start` on.
+pub fn render(
+  grid: Grid,
+  slices_per_beat: SlicesPerBeat,
+  beats: Beats,
+  start: Size,
+  edit out: [u8],
+) {
+  claim every at in 0..frame_count(out) {
+    audio.pair(out, at) == heard(grid, slices_per_beat, beats, start + at)
+  }
 
   out.fill(0)
 
   // A click is written over what's left of the one before, and so cuts it short.
-  for beat in 0..@beats {
+  for beat in 0..beats {
     invariant every at in 0..frame_count(out) {
-      audio.pair(out, at) == last_click_heard(grid, @slots_per_beat, beat, start + at)
+      audio.pair(out, at) == heard(grid, slices_per_beat, beat, start + at)
     }
 
     prove every at in 0..frame_count(out) {
-      if start + at >= grid.nearest_frame(beat * @slots_per_beat, 1) + 400 {
-        last_click_heard(grid, @slots_per_beat, beat, start + at) == (0, 0)
+      if start + at >= grid.nearest_frame(beat * slices_per_beat, 1) + 400 {
+        heard(grid, slices_per_beat, beat, start + at) == (0, 0)
       }
     } by {
-      earlier_clicks_are_over(grid, @slots_per_beat, beat, start + at)
+      earlier_clicks_are_over(grid, slices_per_beat, beat, start + at)
     }
 
-    put_click(edit out, @click_frame(grid, beat) - start)
+    put_click(edit out, click_frame(grid, slices_per_beat, beat) - start)
   }
 }
 
@@ -85,11 +85,11 @@ fn put_click(edit out: [u8], first: Int) {
   }
 }
 
-proof fn earlier_clicks_are_over(grid: Grid, slots_per_beat: SlicesPerBeat, beat: Int, at: Int) {
-  claim if at >= grid.nearest_frame(beat * slots_per_beat, 1) + 400 {
-    last_click_heard(grid, slots_per_beat, beat, at) == (0, 0)
+proof fn earlier_clicks_are_over(grid: Grid, slices_per_beat: SlicesPerBeat, beat: Int, at: Int) {
+  claim if at >= grid.nearest_frame(beat * slices_per_beat, 1) + 400 {
+    heard(grid, slices_per_beat, beat, at) == (0, 0)
   }
 
-  prove grid.nearest_frame((beat - 1) * slots_per_beat, 1)
-    <= grid.nearest_frame(beat * slots_per_beat, 1)
+  prove grid.nearest_frame((beat - 1) * slices_per_beat, 1)
+    <= grid.nearest_frame(beat * slices_per_beat, 1)
 }

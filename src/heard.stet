@@ -7,7 +7,11 @@ spec fn forever() -> Int { 1 << 64 }
 
 // The mix's frame `at`: the count-in's clicks, and then the pattern from its first frame on.
 spec fn Mix.played(self, at: Int) -> (Int, Int) {
-  if at < @pattern_start() { @count_in.heard(@grid, at) } else { @heard(at - @pattern_start()) }
+  if at < @pattern_start() {
+    return count_in.heard(@grid, @slices_per_beat, @count_in_beats, at)
+  }
+
+  @heard(at - @pattern_start())
 }
 
 // The pattern keeps its own length, and ends where the mix does.

@@ -88,9 +88,7 @@ fn run(options: Options) {
   {
     check_overwrites(options)
     save_until_signal(plan, options)
-    if options.sheet is none {
-      io.with_stdout(add => sheet.write(plan.mix, plan.rate, options.slices_per_beat, add))
-    }
+    if options.sheet is none { io.with_stdout(add => sheet.write(plan.mix, plan.rate, add)) }
   } catch io.Error(e) {
     if e.reason is :canceled { fail Failure.interrupted }
     fail Failure.write_failed("{e}")

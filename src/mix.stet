@@ -8,8 +8,8 @@ part heard, proofs/mix
 
 import ./audio { frame_count, frame_size }
 import ./clip { Clip, Source }
-import ./count_in { CountIn }
-import ./grid { Count, Grid }
+import ./count_in
+import ./grid { Count, Grid, SlicesPerBeat }
 import ./pattern { Step }
 import ./shuffle
 
@@ -19,10 +19,11 @@ pub data Cue { slot: Size, step: Step, clip: Clip? }
 pub type Mix {
   pub readonly source: Source,
   pub readonly grid: Grid,
+  pub readonly slices_per_beat: SlicesPerBeat,
   pub readonly cues: List<Cue>,
   pub readonly pattern_slots: Size,
   pub readonly loops: Count,
-  pub readonly count_in: CountIn = CountIn {},
+  pub readonly count_in_beats: count_in.Beats = 0,
   extent: Size,  // No clip sounds further than this from its step.
 }
   // The cues follow one another, with no gap or overlap, from the pattern's start to its end.
@@ -68,7 +69,13 @@ Unplayable is Shown {
   }
 }
 
-pub fn Mix.new(source: Source, steps: [Step], mix_grid: Grid, loops: Count) -> Mix {
+pub fn Mix.new(
+  source: Source,
+  steps: [Step],
+  mix_grid: Grid,
+  slices_per_beat: SlicesPerBeat,
+  loops: Count,
+) -> Mix {
   require not steps.is_empty()
 
   claim if succeeds {
@@ -77,7 +84,10 @@ pub fn Mix.new(source: Source, steps: [Step], mix_grid: Grid, loops: Count) -> M
   }
 
   claim if succeeds {
-    result.source == source and result.grid == mix_grid and result.loops == loops
+    result.source == source
+      and result.grid == mix_grid
+      and result.slices_per_beat == slices_per_beat
+      and result.loops == loops
   }
 
   var cues = List<Cue>(), slot = 0, extent = 0
@@ -108,31 +118,31 @@ pub fn Mix.new(source: Source, steps: [Step], mix_grid: Grid, loops: Count) -> M
   }
 
   if not mix_grid.can_hold(slot * loops) { fail Unplayable.too_long }
-  Mix { source, grid: mix_grid, cues, pattern_slots: slot, loops, extent }
+  Mix { source, grid: mix_grid, slices_per_beat, cues, pattern_slots: slot, loops, extent }
 }
 
-// Returns the same mix, with these clicks before it.
-pub fn Mix.after_count_in(take self, count_in: CountIn) -> Mix {
-  claim if succeeds { identical(result, Mix { ..old self, count_in }) }
+// Returns the same mix, with this many beats of clicks before it.
+pub fn Mix.after_count_in(take self, beats: count_in.Beats) -> Mix {
+  claim if succeeds { identical(result, Mix { ..old self, count_in_beats: beats }) }
 
   // Nothing that's heard after the count-in changes, and nothing is added or lost at the end.
-  spec plain = Mix { ..old self, count_in: CountIn {} }
+  spec plain = Mix { ..old self, count_in_beats: 0 }
   claim if succeeds {
     result.length() - result.pattern_start() == plain.length() and every at in 0..plain.length() {
       result.played(result.pattern_start() + at) == plain.played(at)
     }
   }
 
-  mix = Mix { ..self, count_in }
+  mix = Mix { ..self, count_in_beats: beats }
   if not mix.grid.can_hold(mix.slots()) { fail Unplayable.too_long }
   mix
 }
 
-pub fn Mix.slots(self) -> Int { @count_in.slots() + @pattern_slots * @loops }
+pub fn Mix.slots(self) -> Int { @count_in_beats * @slices_per_beat + @pattern_slots * @loops }
 
 // The mix ends where the slot after its last would begin.
 pub spec fn Mix.length(self) -> Int {
-  @grid.nearest_frame(@count_in.beats * @count_in.slots_per_beat + @pattern_slots * @loops, 1)
+  @grid.nearest_frame(@count_in_beats * @slices_per_beat + @pattern_slots * @loops, 1)
 }
 
 pub fn Mix.frames(self) -> Size {
@@ -147,7 +157,7 @@ pub fn Mix.count_in_frames(self) -> Size {
   claim result == @pattern_start()
 
   // It's less than a frame from its exact length, and so without clicks it's nothing.
-  claim (result * @grid.slots - @count_in.beats * @count_in.slots_per_beat * @grid.frames).abs()
+  claim (result * @grid.slots - @count_in_beats * @slices_per_beat * @grid.frames).abs()
     < @grid.slots
 
   @frames() - @grid.frame_at(@pattern_slots * @loops)
@@ -185,7 +195,13 @@ pub fn Mix.write<E>(self, add: fn([u8]) fails E) {
     is_counting_in = start < count_in_frames
     size = min(chunk_frames, (if is_counting_in { count_in_frames } else { frames }) - start)
     if is_counting_in {
-      @count_in.render(@grid, start, edit chunk[..size * frame_size])
+      count_in.render(
+        @grid,
+        @slices_per_beat,
+        @count_in_beats,
+        start,
+        edit chunk[..size * frame_size],
+      )
     } else {
       @render(start - count_in_frames, edit chunk[..size * frame_size])
     }

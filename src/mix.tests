@@ -13,8 +13,8 @@ fn mixed(
 ) -> List<Pair> {
   recording = to_bytes(pairs)
   source = Source { recording, grid: grid.of_recording(pairs.size, beats, 1), reach }
-  mix = Mix.new(source, pattern.parse(text, beats, 1), mix_grid else source.grid, loops)
-    .after_count_in(CountIn { beats: count_in })
+  mix = Mix.new(source, pattern.parse(text, beats, 1), mix_grid else source.grid, 1, loops)
+    .after_count_in(count_in)
   var bytes = List<u8>()
   mix.write(chunk => bytes.extend(chunk))
   to_pairs(bytes)
@@ -122,6 +122,7 @@ test "any pattern matches the model, wherever the chunks are split" (seed: u64) 
     Source { recording, grid: own_grid, reach },
     steps,
     mix_grid,
+    1,
     loops,
   ) catch :too_fast {
     expect words.any(word => word.slots() * mix_grid.frames < word.hits() * mix_grid.slots)

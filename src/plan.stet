@@ -1,7 +1,6 @@
 // Works out the mix and the header that the options ask for. Nothing here touches a file.
 import ./audio { frame_count }
 import ./clip { Source }
-import ./count_in { CountIn }
 import ./decode { Recording }
 import ./grid { Rate }
 import ./mix { Mix }
@@ -59,8 +58,8 @@ fn mix_for(recording: Recording, options: Options) -> Mix fails Refusal {
     beats = pattern.slots_filled(steps) / options.slices_per_beat * options.loops
     result.cues.map(cue => cue.step) == mix.written_out(steps)
       and result.pattern_slots * result.loops == beats * options.slices_per_beat
-      and result.count_in
-        == CountIn { beats: options.count_in, slots_per_beat: options.slices_per_beat }
+      and result.slices_per_beat == options.slices_per_beat
+      and result.count_in_beats == options.count_in
       and is_length_of(result.length(), options.count_in + beats, recording, options)
       and is_length_of(result.length() - result.pattern_start(), beats, recording, options)
   }
@@ -102,8 +101,10 @@ fn mix_for(recording: Recording, options: Options) -> Mix fails Refusal {
   }
 
   source = Source { recording: recording.samples, grid: own_grid, reach }
-  clicks = CountIn { beats: options.count_in, slots_per_beat: options.slices_per_beat }
-  Mix.new(source, steps, mix_grid, options.loops).after_count_in(clicks) catch e {
+  {
+    drums = Mix.new(source, steps, mix_grid, options.slices_per_beat, options.loops)
+    drums.after_count_in(options.count_in)
+  } catch e {
     fail :unplayable(e)
   }
 }

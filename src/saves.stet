@@ -20,12 +20,7 @@ fn save(plan: Plan, options: Options) {
 
   // One save is inside the other, so that a mistake in either path leaves both files alone.
   io.save_with(sheet_path, add => {
-    sheet.write(
-      plan.mix,
-      plan.rate,
-      options.slices_per_beat,
-      row => add_unless_interrupted(row, add),
-    )
+    sheet.write(plan.mix, plan.rate, row => add_unless_interrupted(row, add))
     save_mix(plan.header, plan.mix, out)
 
     // Two names may only turn out to be one file once it exists, as when one is a link to the

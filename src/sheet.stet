@@ -1,5 +1,6 @@
 // Writes the count sheet. It reads the same cues and grid as the mix is rendered from.
-import ./grid { Bpm, Rate, SlicesPerBeat, beats_per_bar }
+import ./count_in
+import ./grid { Bpm, Rate, beats_per_bar }
 import ./mix { Mix }
 import ./pattern { Step }
 
@@ -8,15 +9,15 @@ const beats_per_eight = 8
 
 // Passes the sheet to `add` a piece at a time. It has a row for every click, and for every slot of
 // the pattern.
-pub fn write<E>(mix: Mix, rate: Rate, slices_per_beat: SlicesPerBeat, add: fn([u8]) fails E) {
-  beats = mix.slots() / slices_per_beat
-  add("{beats.with_noun("beat", "beats")} at {tempo_text(mix, rate, slices_per_beat)} BPM\n")
+pub fn write<E>(mix: Mix, rate: Rate, add: fn([u8]) fails E) {
+  beats = mix.slots() / mix.slices_per_beat
+  add("{beats.with_noun("beat", "beats")} at {tempo_text(mix, rate)} BPM\n")
   add("{time_text(mix.frames(), rate)} long, {mix.frames()} sample pairs at {rate} Hz\n")
 
-  if mix.count_in.beats > 0 { add(heading("Count-in")) }
-  for beat in 0..mix.count_in.beats {
-    count = beats_per_eight - mix.count_in.beats + beat + 1
-    frame = mix.count_in.click_frame(mix.grid, beat)
+  if mix.count_in_beats > 0 { add(heading("Count-in")) }
+  for beat in 0..mix.count_in_beats {
+    count = beats_per_eight - mix.count_in_beats + beat + 1
+    frame = count_in.click_frame(mix.grid, mix.slices_per_beat, beat)
     add(row("", "{count}", time_text(frame, rate), "{frame}", "click"))
   }
 
@@ -25,7 +26,7 @@ pub fn write<E>(mix: Mix, rate: Rate, slices_per_beat: SlicesPerBeat, add: fn([u
   for _ in 0..mix.loops {
     for cue in mix.cues {
       for held in 0..cue.step.slots() {
-        (beat, part) = (slot / slices_per_beat, slot % slices_per_beat)
+        (beat, part) = (slot / mix.slices_per_beat, slot % mix.slices_per_beat)
         if part == 0 and beat % beats_per_eight == 0 {
           add(heading("Eight {beat / beats_per_eight + 1}"))
         }
@@ -33,7 +34,7 @@ pub fn write<E>(mix: Mix, rate: Rate, slices_per_beat: SlicesPerBeat, add: fn([u
         count = if part == 0 {
           "{beat % beats_per_eight + 1}"
         } else {
-          syllable(slices_per_beat, part)
+          syllable(mix.slices_per_beat, part)
         }
 
         bar = if part == 0 and beat % beats_per_bar == 0 {
@@ -88,8 +89,9 @@ fn time_text(frame: Size, rate: Rate) -> Text {
 }
 
 // The tempo to the nearest thousandth, since a recording's own is seldom a round number.
-fn tempo_text(mix: Mix, rate: Rate, slices_per_beat: SlicesPerBeat) -> Text {
-  tempo = Bpm.from_ratio(60 * rate * mix.grid.slots, mix.grid.frames * slices_per_beat, :half_up)
+fn tempo_text(mix: Mix, rate: Rate) -> Text {
+  (frames, slots) = (mix.grid.frames, mix.grid.slots)
+  tempo = Bpm.from_ratio(60 * rate * slots, frames * mix.slices_per_beat, :half_up)
     else panic("the limits on rates and slots keep a tempo in range")
   tempo.text().without_trailing_zeros()
 }

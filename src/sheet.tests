@@ -1,25 +1,20 @@
 import ./clip { Source }
-import ./count_in { Beats, CountIn }
+import ./count_in { Beats }
 import ./helpers { ramp, to_bytes }
 
 // The recording has two beats, at 90 BPM.
 fn sheet_for(
   text: Str,
-  slices_per_beat: SlicesPerBeat,
+  slices_per_beat: grid.SlicesPerBeat,
   loops: grid.Count = 1,
   clicks: Beats = 0,
 ) -> Text {
   recording = to_bytes(ramp(400))
   source = Source { recording, grid: grid.of_recording(400, 2, slices_per_beat), reach: 5 }
   steps = pattern.parse(text, source.grid.slots, slices_per_beat)
-  count_in = CountIn { beats: clicks, slots_per_beat: slices_per_beat }
+  mix = Mix.new(source, steps, source.grid, slices_per_beat, loops).after_count_in(clicks)
   var bytes = List<u8>()
-  write(
-    Mix.new(source, steps, source.grid, loops).after_count_in(count_in),
-    300,
-    slices_per_beat,
-    piece => bytes.extend(piece),
-  )
+  write(mix, 300, piece => bytes.extend(piece))
   bytes.utf8_lossy()
 }
 
