@@ -81,7 +81,14 @@ pub fn recording(take file: List<u8>, rate: Rate?, from: Position?, to: Position
     fails Refusal {
   claim if succeeds { is_stretch_of(result, old file, rate, from, to) }
 
-  sound = find_sound(file, rate, needs_end: to is none)
+  sound = match kind.of_file(file) {
+    :raw => raw_sound(file, rate else 44_100)
+    :wav => wav.find_sound(file, plays_to_end: to is none) catch problem { fail :bad_wav(problem) }
+    other => fail :other_kind(other)
+  }
+
+  if rate is some(asked) and asked != sound.rate { fail :other_rate(asked, sound.rate) }
+
   first = from?.frame(sound.rate) else 0
   after_last = to?.frame(sound.rate) else sound.frames
   if after_last > sound.frames { fail :past_the_end(after_last, sound.frames) }
@@ -99,19 +106,7 @@ pub fn recording(take file: List<u8>, rate: Rate?, from: Position?, to: Position
   Recording { samples: file, rate: sound.rate }
 }
 
-fn find_sound(file: [u8], rate: Rate?, needs_end: Bool) -> Sound fails Refusal {
-  claim if succeeds { is_sound_of(result, file, rate) }
-
-  match kind.of_file(file) {
-    :raw => {
-      if file.size % frame_size != 0 { fail :partial_pair }
-      Sound { format: pcm.raw, rate: rate else 44_100, start: 0, frames: frame_count(file) }
-    }
-    :wav => {
-      sound = wav.find_sound(file, needs_end) catch problem { fail :bad_wav(problem) }
-      if rate is some(asked) and asked != sound.rate { fail :other_rate(asked, sound.rate) }
-      sound
-    }
-    other => fail :other_kind(other)
-  }
+fn raw_sound(file: [u8], rate: Rate) -> Sound fails Refusal {
+  if file.size % frame_size != 0 { fail :partial_pair }
+  Sound { format: pcm.raw, rate, start: 0, frames: frame_count(file) }
 }

@@ -124,9 +124,9 @@ spec fn is_format(chunk: [u8], format: Format, rate: Int) -> Bool {
 // A converter that writes to a pipe can't go back to fill in the size, and leaves this.
 const up_to_the_end = 0xffff_ffff
 
-// The file has to be one that begins as a WAV does. `needs_end` says that the loop runs to the
-// sound's end, so that a header that gives too little would change its tempo.
-pub fn find_sound(file: [u8], needs_end: Bool = true) -> Sound fails Problem {
+// The file has to be one that begins as a WAV does. `plays_to_end` says that the loop ends where
+// the sound does, which an unfinished WAV can't be trusted to tell.
+pub fn find_sound(file: [u8], plays_to_end: Bool) -> Sound fails Problem {
   claim if succeeds { is_sound_of(result, file) }
 
   // No damage to a file can crash or hang the search.
@@ -141,7 +141,7 @@ pub fn find_sound(file: [u8], needs_end: Bool = true) -> Sound fails Problem {
   (start, stated_size) = (data_at + 8, file.load_le32(data_at + 4))
   size = if stated_size == up_to_the_end { file.size - start } else { Int(stated_size) }
   if size > file.size - start { fail :short_sound }
-  if needs_end { check_finished(file, start + size + size % 2) }
+  if plays_to_end { check_finished(file, start + size + size % 2) }
   if size == 0 { fail :no_sound }
   if size % format.block_size() != 0 { fail :partial_block }
   Sound { format, rate, start, frames: size / format.block_size() }
@@ -149,8 +149,9 @@ pub fn find_sound(file: [u8], needs_end: Bool = true) -> Sound fails Problem {
 
 const max_stray_bytes = 4096
 
-// A recorder that loses power can leave more sound than its header gives. `end` is where the header
-// says that the sound and any pad byte end.
+// A recorder that loses power can leave more sound than its header gives, which would make the
+// loop's tempo too fast. So a WAV counts as unfinished if a lot follows its sound, and that isn't
+// another chunk. `end` is where the header says that the sound and any pad byte end.
 fn check_finished(file: [u8], end: Int) fails Problem {
   following = file.size - end
   if following > max_stray_bytes and not starts_with_whole_chunk(file[end..]) {

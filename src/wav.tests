@@ -1,4 +1,6 @@
 import codec
+import random
+import ./helpers { noise, to_bytes }
 import ./riff { chunk }
 
 test "a header is the plain 44 bytes for 16-bit stereo" {
@@ -23,7 +25,8 @@ test "each encoding is found, in mono or stereo, under either header" {
   plain = riff.format(tag, channels, bits, rate)
   for body in [plain, plain + [0, 0], riff.extensible_format(tag, channels, bits, rate)] {
     (format, frames) = (Format { encoding, channels }, 24 * 8 / (channels * bits))
-    expect find_sound(with_format(body)) == Sound { format, rate, start: 28 + body.size, frames }
+    expect find_sound(with_format(body), plays_to_end: true)
+      == Sound { format, rate, start: 28 + body.size, frames }
   }
 }
 
@@ -53,7 +56,7 @@ test "a format that can't be played is refused" {
 }
 
 fn refusal(file: [u8]) -> Problem? {
-  _ = find_sound(file) catch problem { return problem }
+  _ = find_sound(file, plays_to_end: true) catch problem { return problem }
   none
 }
 
@@ -77,7 +80,7 @@ test "a format chunk that's cut short is refused" {
 fn stereo() -> List<u8> { chunk("fmt ", riff.format(1, 2, 16, 8000)) }
 
 fn sound_of(file: [u8]) -> [u8] {
-  sound = find_sound(file)
+  sound = find_sound(file, plays_to_end: true)
   file[sound.start..sound.start + sound.frames * sound.format.block_size()]
 }
 
@@ -121,4 +124,53 @@ test "a data size of 0xFFFFFFFF means up to the end" {
   mono = concat([riff.file([chunk("fmt ", riff.format(1, 1, 24, 8000))]), piped[36..], "one"])
   expect sound_of(mono) == "one".bytes
   expect refusal(mono + [0]) == :partial_block
+}
+
+test "no header leaves out over 4,096 bytes unnoticed, if the sound plays to its end" (seed: u64) {
+  var rng = random.new(seed)
+  (tag, bits) = [(1, 16), (1, 24), (3, 32)][rng.below(3)]
+  channels = 1 + rng.below(2)
+  frames = rng.below(20)
+  size = frames * channels * bits / 8
+  left_out = [rng.below(10_000), 4090 + rng.below(14)][rng.below(2)]
+
+  // The sound goes on as noise or as silence, through what the header makes a pad byte.
+  sound = if rng.below(2) == 0 { to_bytes(noise(3000, seed)) } else { List.filled(12_000, u8(0)) }
+  header = riff.file([chunk("fmt ", riff.format(tag, channels, bits, 1))])
+  finished = concat([header, "data", u32(size).le_bytes(), sound[..size]])
+  file = concat([finished, sound[size..size + size % 2 + left_out]])
+  if left_out > 4096 {
+    expect refusal(file) == :unfinished(left_out)
+  } else {
+    expect refusal(file) == refusal(finished)
+  }
+
+  // If the loop has an end of its own, the file is read as if it ended where its header says.
+  if frames > 0 {
+    expect find_sound(file, plays_to_end: false) == find_sound(finished, plays_to_end: true)
+  }
+}
+
+fn followed_by(name: [u8], stated_size: u32, size: Size) -> List<u8> {
+  // This sound has a pad byte.
+  finished = riff.file([chunk("fmt ", riff.format(1, 1, 24, 8000)), chunk("data", "one")])
+  concat([finished, name, stated_size.le_bytes(), List.filled(size, u8(0))])
+}
+
+test "what follows the sound is a chunk only if its name is from space to ~" {
+  at = each(0..4)
+  for byte in 0..256 {
+    var name = concat(["LIST"])
+    name[at] = u8(byte)
+    expect refusal(followed_by(name, 5000, 5000))
+      == if 32 <= byte <= 126 { none } else { Problem.unfinished(5008) }
+  }
+}
+
+test "what follows the sound is a chunk only if its body fits, whatever comes after that" {
+  size = each(4089, 4090)
+  for stated_size in [0, 1, size - 1, size, size + 1, 0x8000_0000, 0xffff_ffff] {
+    file = followed_by("id3 ", u32(stated_size), size)
+    expect refusal(file) == if stated_size <= size { none } else { Problem.unfinished(8 + size) }
+  }
 }
