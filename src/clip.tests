@@ -1,18 +1,12 @@
-import ./helpers { ramp, to_bytes, to_pairs }
+import ./helpers { loud_with_gaps, ramp, silence, to_bytes, to_pairs }
 
-// Four slices of 400 frames, which are loud apart from a gap at each of these cuts.
-fn loud_except(gaps: [Int]) -> List<u8> {
-  to_bytes(List.filled_by(1600, at => {
-    if gaps.has(at) or gaps.has(at + 1) { (0, 0) } else { (9000, 9000) }
-  }))
-}
-
+// Four slices of 400 frames.
 const own_grid = Grid { frames: 1600, slots: 4 }
 
 fn cuts_for(word: Str, gaps: [Int], reach: Size, mix_grid: Grid = own_grid) -> (Int, Int) {
   step = pattern.parse(word, 4, 1)[0]
   slice = step.slice else panic("it isn't a rest")
-  recording = loud_except(gaps)
+  recording = loud_with_gaps(own_grid.frames, gaps)
   clip = Source { recording, grid: own_grid, reach }.cut(slice, step, mix_grid)
   (clip.start, clip.end)
 }
@@ -39,7 +33,7 @@ test "a cut moves by at most a quarter of the clip" {
 
 // Plays frames 4 to 7 of a ramp, whose beat is the 5, in a hit from frame 3 up to 9.
 fn played(motion: Motion, start: Size = 3) -> List<Int> {
-  var out = List.filled(12 * frame_size, u8(0))
+  var out = to_bytes(silence(12))
   Clip { start, end: 7, beat: 4, motion }.play(to_bytes(ramp(10)), edit out, 3, 9)
   to_pairs(out).map(pair => Int(pair.0))
 }

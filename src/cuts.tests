@@ -1,31 +1,26 @@
-import ./helpers { Pair, to_bytes }
-
-// Returns 400 loud frames, with these ones silent.
-fn loud_except(silent: [Int]) -> List<u8> {
-  to_bytes(List.filled_by(400, at => if silent.has(at) { (0, 0) } else { (9000, -9000) }))
-}
+import ./helpers { Pair, loud_with_gaps, silence, to_bytes }
 
 test "loudness counts both channels, either sign, and near frames the most" {
-  var pairs = List.filled(100, (i16(0), i16(0)))
+  var pairs = silence(100)
   pairs[50] = (-32_768, 2)
   expect [18, 19, 49, 50, 51, 52, 82, 83].map(at => loudness(to_bytes(pairs), at) / 32_770)
     == [0, 1, 31, 32, 32, 31, 1, 0]
 }
 
 test "a cut moves to a gap on either side, at the very limit of its reach too" {
-  expect quietest(loud_except([189, 190]), 200, 10) == 190
-  expect quietest(loud_except([209, 210]), 200, 10) == 210
+  expect quietest(loud_with_gaps(400, [190]), 200, 10) == 190
+  expect quietest(loud_with_gaps(400, [210]), 200, 10) == 210
 }
 
 test "a cut stops at its reach, though it's quieter beyond" {
-  expect quietest(loud_except([189, 190]), 200, 9) == 191
-  expect quietest(loud_except([189, 190]), 200, 0) == 200
+  expect quietest(loud_with_gaps(400, [190]), 200, 9) == 191
+  expect quietest(loud_with_gaps(400, [190]), 200, 0) == 200
 }
 
 test "of equally quiet cuts the nearest wins, and then the earlier" {
-  expect quietest(loud_except([]), 200, 50) == 200
-  expect quietest(loud_except([139, 140, 249, 250]), 200, 70) == 250
-  expect quietest(loud_except([149, 150, 249, 250]), 200, 70) == 150
+  expect quietest(loud_with_gaps(400, []), 200, 50) == 200
+  expect quietest(loud_with_gaps(400, [140, 250]), 200, 70) == 250
+  expect quietest(loud_with_gaps(400, [150, 250]), 200, 70) == 150
 }
 
 test "a gap in just one channel loses to a gap in both" {
@@ -45,7 +40,7 @@ test "a soft tail beats a zero crossing in the hit after it" {
 }
 
 test "the recording's ends stay put, and other cuts move" {
-  recording = loud_except([19, 20, 199, 200, 379, 380])
+  recording = loud_with_gaps(400, [20, 200, 380])
   expect [0, 190, 400].map(target => place(recording, target, 30)) == [0, 200, 400]
 }
 

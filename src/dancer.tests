@@ -1,6 +1,6 @@
 // A dancer who follows a count sheet while listening to the mix. It's given only those two, and
 // calls none of the program's code.
-import ./helpers { Pair }
+import ./helpers { Pair, silence }
 import ./model { nearest }
 
 const echo_delay = 4
@@ -9,7 +9,7 @@ const echo_delay = 4
 // on its beat, and then as an echo on the right, which shows the direction and the speed. Silence
 // before a click draws the cut there, as long as a hit has time for 40 frames.
 pub fn clicks(frames: Size, slices: Int) -> List<Pair> {
-  var recording = List.filled(frames, (i16(0), i16(0)))
+  var recording = silence(frames)
   for slice in 1..=slices {
     beat = nearest((slice - 1) * frames, slices)
     recording[beat] = (i16(slice), 0)

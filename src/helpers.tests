@@ -27,6 +27,15 @@ pub fn noise(frames: Size, seed: u64) -> List<Pair> {
   to_pairs(List.filled_by(frames * 4, _ => u8(rng.below(256))))
 }
 
+pub fn silence(frames: Size) -> List<Pair> { List.filled(frames, (i16(0), i16(0))) }
+
+// Loud frames, apart from a silent one on each side of these cuts.
+pub fn loud_with_gaps(frames: Size, cuts: [Int]) -> List<u8> {
+  to_bytes(List.filled_by(frames, at => {
+    if cuts.has(at) or cuts.has(at + 1) { (0, 0) } else { (9000, -9000) }
+  }))
+}
+
 // This many bytes of sound, for a test in which only the length matters.
 pub fn letters(size: Size) -> List<u8> { List.filled_by(size, at => 'a' + u8(at % 26)) }
 

@@ -1,5 +1,5 @@
 import random
-import ./helpers { Pair, noise, ramp, to_bytes, to_pairs }
+import ./helpers { Pair, noise, ramp, silence, to_bytes, to_pairs }
 import ./model
 
 fn mixed(
@@ -33,8 +33,7 @@ test "a clip that begins before the first beat begins at the end of the mix" {
   // Each cut in a rising ramp moves as early as it can.
   recording = ramp(400)
   expect mixed(recording, 4, "3 4 1 2", 10) == recording[200..] + recording[..200]
-  expect mixed(recording, 4, "3 .", 10)
-    == recording[200..290] + List.filled(100, (i16(0), i16(0))) + recording[190..200]
+  expect mixed(recording, 4, "3 .", 10) == recording[200..290] + silence(100) + recording[190..200]
 }
 
 test "slices reversed in reverse order give the recording backward" (reach: u8, seed: u64) {

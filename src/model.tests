@@ -1,7 +1,7 @@
 // A slow, plain model of the whole mix, written from README.md. It calls none of the program's
 // code.
 import random
-import ./helpers { Pair, clipped_sum }
+import ./helpers { Pair, clipped_sum, silence }
 
 // A word of a pattern. Slice 0 is a rest, `speed` is "", "h" or "d", and a `stutter` of 0 is none.
 pub data Word { slice: Int, is_reversed: Bool, speed: Text, stutter: Int, repeats: Int }
@@ -95,7 +95,7 @@ pub fn mix(
   loops: Int,
 ) -> List<Pair> {
   pattern_slots = words.sum(word => word.slots() * word.repeats)
-  var out = List.filled(nearest(loops * pattern_slots * slot.0, slot.1), (i16(0), i16(0)))
+  var out = silence(nearest(loops * pattern_slots * slot.0, slot.1))
   sounds = words.map(word => {
     if word.slice == 0 { List<(Int, Pair)>() } else { sound(recording, slices, word, reach, slot) }
   })

@@ -1,13 +1,11 @@
 import random
-import ./helpers { Pair, clipped_sum, ramp, to_bytes, to_pairs }
+import ./helpers { Pair, clipped_sum, noise, ramp, silence, to_bytes, to_pairs }
 
 fn added(before: [Pair], recording: [Pair], position: Size, motion: Motion) -> List<Pair> {
   var out = to_bytes(before)
   add(edit out, to_bytes(recording), position, motion)
   to_pairs(out)
 }
-
-fn silence(frames: Size) -> List<Pair> { List.filled(frames, (i16(0), i16(0))) }
 
 // The plain version: all that there is to play, from a position to the recording's end or start.
 fn plain_run(recording: [Pair], position: Size, motion: Motion) -> List<Pair> {
@@ -55,10 +53,10 @@ test "every motion, from every position to the recording's edge" {
 
 test "noise over noise matches the plain version" (motion: Motion, seed: u64) {
   var rng = random.new(seed)
-  noise = to_pairs(List.filled_by(800, _ => u8(rng.below(256))))
+  sound = noise(200, seed)
   position = rng.below(200)
-  run = plain_run(noise[..100], position, motion)
-  before = noise[..1 + rng.below(run.size)].reversed()
-  expect added(before, noise[..100], position, motion)
+  run = plain_run(sound[..100], position, motion)
+  before = sound[..1 + rng.below(run.size)].reversed()
+  expect added(before, sound[..100], position, motion)
     == List.filled_by(before.size, at => clipped_sum(before[at], run[at]))
 }

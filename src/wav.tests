@@ -1,6 +1,6 @@
 import codec
 import random
-import ./helpers { noise, to_bytes }
+import ./helpers { noise, silence, to_bytes }
 import ./riff { chunk }
 
 test "a header is the plain 44 bytes for 16-bit stereo" {
@@ -135,7 +135,7 @@ test "no header leaves out over 4,096 bytes unnoticed, if the sound plays to its
   left_out = [rng.below(10_000), 4090 + rng.below(14)][rng.below(2)]
 
   // The sound goes on as noise or as silence, through what the header makes a pad byte.
-  sound = if rng.below(2) == 0 { to_bytes(noise(3000, seed)) } else { List.filled(12_000, u8(0)) }
+  sound = to_bytes(if rng.below(2) == 0 { noise(3000, seed) } else { silence(3000) })
   header = riff.file([chunk("fmt ", riff.format(tag, channels, bits, 1))])
   finished = concat([header, "data", u32(size).le_bytes(), sound[..size]])
   file = concat([finished, sound[size..size + size % 2 + left_out]])

@@ -2,7 +2,7 @@
 import random
 import server/scenarios { read_file, read_file_bytes, run_command, write_file }
 import ../dancer
-import ../helpers { letters, noise, to_bytes }
+import ../helpers { letters, noise, silence, to_bytes }
 import ../main { expect_refusal, expect_sheet, with_tool }
 import ../model { Request }
 
@@ -13,7 +13,7 @@ test "any count-in is followed by the mix that there'd be without it, and has no
   (frames, clicks) = (100 + rng.below(500), rng.below(9))
   with_tool(() => {
     write_file("noise", to_bytes(noise(frames, seed)))
-    write_file("silence", List.filled(frames * 4, u8(0)))
+    write_file("silence", to_bytes(silence(frames)))
     plain = run_command("noise {request.options()} -o plain")
     counted = run_command("noise {request.options()} --count-in {clicks} -o mix")
     expect counted.exit_code == plain.exit_code

@@ -1,7 +1,7 @@
 // The mix plays the pattern, to its exact length and with quiet cuts.
 import random
 import server/scenarios { read_file, read_file_bytes, run_command, write_file }
-import ../helpers { letters, noise, ramp, to_bytes }
+import ../helpers { letters, noise, ramp, silence, to_bytes }
 import ../main { expect_refusal, with_tool }
 import ../model
 import ../riff
@@ -37,7 +37,7 @@ test "a cut moves as far as --reach allows at the recording's rate, and no furth
   with_tool(() => {
     write_file("take", riff.plain(1000, to_bytes(ramp(400))))
     expect run_command("{recording} -b 2 -p 1 {option} -o mix").exit_code == 0
-    expect read_file_bytes("mix") == to_bytes(ramp(cut)) + List.filled((200 - cut) * 4, u8(0))
+    expect read_file_bytes("mix") == to_bytes(ramp(cut) + silence(200 - cut))
   })
 }
 
