@@ -40,6 +40,6 @@ test "any part of any count-in matches the model" (
   frames = grid.frame_at(beats * slices_per_beat)
   start = rng.below(frames + 1)
   size = rng.below(frames - start + 1)
-  expected = model.clicks(beats, (grid.frames * slices_per_beat, 7), frames)
+  expected = model.count_in(beats, (grid.frames * slices_per_beat, 7), frames)
   expect rendered(grid, slices_per_beat, beats, start, size) == expected[start..start + size]
 }

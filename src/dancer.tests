@@ -5,10 +5,10 @@ import ./model { nearest }
 
 const echo_delay = 4
 
-// Returns a recording whose slices can be told by ear. Each has its number as a click on the left
+// Returns a recording whose slices can be told by ear. Each has its number as a mark on the left
 // on its beat, and then as an echo on the right, which shows the direction and the speed. Silence
-// before a click draws the cut there, as long as a hit has time for 40 frames.
-pub fn clicks(frames: Size, slices: Int) -> List<Pair> {
+// before a mark draws the cut there, as long as a hit has time for 40 frames.
+pub fn marked_recording(frames: Size, slices: Int) -> List<Pair> {
   var recording = silence(frames)
   for slice in 1..=slices {
     beat = nearest((slice - 1) * frames, slices)
@@ -28,7 +28,7 @@ fn onsets(channel: [i16]) -> List<Int> {
 
 // Says what one step's part of the mix sounds like, in the sheet's words, with a line for each row.
 fn hear(step: [Pair]) -> List<Text> {
-  if step == model.clicks(1, (step.size, 1), step.size) { return ["click"] }
+  if step == model.count_in(1, (step.size, 1), step.size) { return ["click"] }
   if step.all(pair => pair == (0, 0)) { return ["rest"] }
   is_reversed = step[0] == (0, 0)
   forward = if is_reversed { step.reversed() } else { copy step }

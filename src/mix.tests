@@ -68,7 +68,7 @@ test "sound before a late cut stays with the slice before, and what follows is s
 
 test "a clip that begins before the first beat isn't heard in the count-in" {
   expect mixed(ramp(4000), 4, "3 .", 10, count_in: 2)
-    == model.clicks(2, (1000, 1), 2000) + mixed(ramp(4000), 4, "3 .", 10)
+    == model.count_in(2, (1000, 1), 2000) + mixed(ramp(4000), 4, "3 .", 10)
 }
 
 test "the count-in takes up the rounding, so that the whole mix has its exact length" {
@@ -77,7 +77,7 @@ test "the count-in takes up the rounding, so that the whole mix has its exact le
   mix_grid = Grid { frames: beat.0, slots: beat.1 }
   mix = mixed(ramp(40), 4, "2", 0, mix_grid, count_in: 1)
   expect mix.size == 21
-  expect mix == model.clicks(1, beat, count_in_frames) + mixed(ramp(40), 4, "2", 0, mix_grid)
+  expect mix == model.count_in(1, beat, count_in_frames) + mixed(ramp(40), 4, "2", 0, mix_grid)
 }
 
 test "a count-in plays once, and can span chunks" {
@@ -85,7 +85,7 @@ test "a count-in plays once, and can span chunks" {
   beat = chunk_frames - each(100, 0)
   mix_grid = Grid { frames: beat, slots: 1 }
   expect mixed(ramp(40), 4, "2r", 2, mix_grid, loops: 2, count_in: 2)
-    == model.clicks(2, (beat, 1), 2 * beat) + mixed(ramp(40), 4, "2r", 2, mix_grid, loops: 2)
+    == model.count_in(2, (beat, 1), 2 * beat) + mixed(ramp(40), 4, "2r", 2, mix_grid, loops: 2)
 }
 
 test "a mix that can't be played is refused" {

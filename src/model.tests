@@ -126,7 +126,7 @@ pub fn mix(
 }
 
 // Returns a count-in that's `frames` long, whose beats last `beat.0 / beat.1` frames.
-pub fn clicks(beats: Int, beat: (Int, Int), frames: Int) -> List<Pair> {
+pub fn count_in(beats: Int, beat: (Int, Int), frames: Int) -> List<Pair> {
   var out = List<Pair>()
   for next in 1..=beats {
     end = if next == beats { frames } else { nearest(next * beat.0, beat.1) }
@@ -214,5 +214,5 @@ pub fn Request.mix_of(self, recording: [Pair]) -> List<Pair>? {
   beat = (slot.0 * (@slices_per_beat else 1), slot.1)
   slots = @words.sum(word => word.slots() * word.repeats) * (@loops else 1)
   frames = nearest((@count_in else 0) * beat.0 + slots * slot.0, slot.1)
-  clicks(@count_in else 0, beat, frames - drums.size) + drums
+  count_in(@count_in else 0, beat, frames - drums.size) + drums
 }

@@ -13,14 +13,14 @@ test "any count sheet says what its mix plays, and when" (seed: u64) with scenar
   (beats, per_beat, rate) = (1 + rng.below(3), 1 + rng.below(4), 500 + rng.below(1500))
 
   // A slot lasts 160 frames or more, so that `dancer` can tell its hits apart.
-  recording = dancer.clicks(beats * per_beat * 160 + rng.below(500), beats * per_beat)
+  recording = dancer.marked_recording(beats * per_beat * 160 + rng.below(500), beats * per_beat)
   fastest = 60_000 * rate / (160 * per_beat)
-  clicks = if rng.below(3) == 0 { 0 } else { 1 + rng.below(8) }
+  count_in_beats = if rng.below(3) == 0 { 0 } else { 1 + rng.below(8) }
   request = Request {
     beats,
     words: model.any_words(edit rng, beats, per_beat),
     loops: 1 + rng.below(5),
-    count_in: clicks,
+    count_in: count_in_beats,
     slices_per_beat: per_beat,
     tempo_thousandths: if rng.below(3) == 0 { none } else { fastest - rng.below(fastest / 2) },
     rate,
@@ -28,23 +28,24 @@ test "any count sheet says what its mix plays, and when" (seed: u64) with scenar
   }
 
   with_tool(() => {
-    write_file("clicks", to_bytes(recording))
-    expect run_command("clicks {request.options()} -o mix -s sheet") == CommandResult {}
+    write_file("marked", to_bytes(recording))
+    expect run_command("marked {request.options()} -o mix -s sheet") == CommandResult {}
     (mix, sheet) = (to_pairs(read_file_bytes("mix") else []), read_file("sheet") else "")
-    expect run_command("clicks {request.options()} -o mix").stdout == sheet
+    expect run_command("marked {request.options()} -o mix").stdout == sheet
 
     rows = dancer.rows(sheet)
     expect rows.map(row => row.sound) == dancer.sounds_heard(rows, mix)
 
     slot = request.slot(recording.size)
     expect rows.all(row => row.millis == nearest(row.sample * 1000, rate))
-    for beat, row in rows[..clicks] {
+    for beat, row in rows[..count_in_beats] {
       expect row.sample == nearest(beat * per_beat * slot.0, slot.1)
-      expect (row.eight, row.bar, row.count, row.sound) == (0, "", "{9 - clicks + beat}", "click")
+      expect (row.eight, row.bar, row.count, row.sound)
+        == (0, "", "{9 - count_in_beats + beat}", "click")
     }
 
-    steps = rows[clicks..]
-    expect (steps[0].sample * slot.1 - clicks * per_beat * slot.0).abs() < slot.1
+    steps = rows[count_in_beats..]
+    expect (steps[0].sample * slot.1 - count_in_beats * per_beat * slot.0).abs() < slot.1
     for at, row in steps {
       (beat, part) = (at / per_beat, at % per_beat)
       expect row.sample == steps[0].sample + nearest(at * slot.0, slot.1)
@@ -56,7 +57,7 @@ test "any count sheet says what its mix plays, and when" (seed: u64) with scenar
 
     [mix_beats, _, "at", tempo, "BPM", time, "long,", size, "sample", "pairs", "at", hertz, ..] =
       sheet.words().list() else panic("the sheet begins with its two lines of totals")
-    expect mix_beats == "{clicks + steps.size / per_beat}" and steps.size % per_beat == 0
+    expect mix_beats == "{count_in_beats + steps.size / per_beat}" and steps.size % per_beat == 0
     expect tempo.to_float() == F64(nearest(60_000 * rate * slot.1, slot.0 * per_beat)) / 1000.0
     expect dancer.millis(time) == nearest(mix.size * 1000, rate)
     expect size == "{mix.size}" and hertz == "{rate}"
