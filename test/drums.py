@@ -1,4 +1,4 @@
-"""Prints a two-bar drum loop at 96 BPM as raw samples, for the README and for long_mix.sh."""
+"""Prints a two-bar drum loop at 96 BPM as raw samples, for README.md, count_in.sh and long_mix.sh."""
 import math
 import random
 import struct

@@ -51,6 +51,11 @@ for contents, options, exit_code in FAILURES:
 
         assert log.read_text().startswith("chop: "), arguments
 
+# Standard error may follow the printed sheet there.
+drums.write_bytes(DRUMS)
+assert chop("drums -b 2 -p 2r -o mix >> drums 2>&1") == 2
+assert drums.read_bytes() == DRUMS
+
 # A name that leads to no recording still gets its message.
 for name in ["missing", "loop", "drums/inside", "x" * 300]:
     assert chop(f"{name} -b 2 -p 1 -o mix 2> log") == 2, name

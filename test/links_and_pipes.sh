@@ -1,5 +1,6 @@
 #!/bin/sh
-# Tests the built program, $PROGRAM, with real files and links. It runs in an empty folder.
+# Gives the built program, $PROGRAM, real links and pipes for its recording, mix and sheet. It runs
+# in an empty folder.
 set -eu
 
 # Runs a command, saves what it prints in the files out and err, and checks its exit code.
@@ -46,13 +47,8 @@ for redirect in '>>' '1<>'; do
     expect_text err 'would overwrite the mix'
   done
 done
-[ "$(cat drums)" = AAaaBBbbCCccDDdd ]
-[ "$(cat mix)" = DDddCCccAAaaAAaaBBbbBBbbAAaaAAaa ]
-
-# Nor does a refusal's message go into the recording.
-expect_exit 2 sh -c "$chop --out mix >> drums 2>&1"
-expect_exit 2 sh -c '"$PROGRAM" drums --beats 2 --pattern 9 --out mix 2>> drums'
 printf 'AAaaBBbbCCccDDdd' | cmp - drums
+[ "$(cat mix)" = DDddCCccAAaaAAaaBBbbBBbbAAaaAAaa ]
 
 # The sheet can go anywhere else, and both outputs can be thrown away.
 expect_exit 0 sh -c "$chop --out mix > printed"
