@@ -62,11 +62,6 @@ pub spec fn is_well_placed(recording: [u8], target: Int, reach: Int, cut: Int) -
 pub fn quietest(recording: [u8], target: Size, reach: Size) -> Size {
   require target <= audio.frame_count(recording)
 
-  claim target - reach <= result <= target + reach and result <= audio.frame_count(recording)
-  claim every other in max(target - reach, 0)..=min(target + reach, audio.frame_count(recording)) {
-    loudness(recording, result) <= loudness(recording, other)
-  }
-
   claim is_quietest(recording, target, reach, result)
 
   first = max(target - reach, 0)
